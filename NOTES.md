@@ -1,0 +1,15 @@
+# Notes
+
+## Open questions
+- **What is a steal?** SPEC.md doesn't say. Here an empty hand snatches the club that's in the air and due in the partner's hand on the next beat, and throws it to its own juggler. So a steal moves a catch one beat earlier, and leaves the partner a gap.
+- **Who owns a club?** Here it's the juggler who will catch it next when the table ends, so a pass that's still in the air counts. Clubs that a puzzle doesn't name may end with either juggler.
+- **What is the steady pattern?** Here a juggler with n clubs throws a plain n on every beat. To be back in it, they need exactly one club due on each of the n beats after the table.
+
+## Rules that must always hold
+1. No hand catches two clubs on one beat.
+2. No hand throws a club that it doesn't hold.
+3. The number of clubs never changes: none appears, vanishes or is left on the floor.
+4. I win when, and only when, every throw is legal, the named clubs have changed owners and both jugglers are back in their steady pattern.
+5. The mistake that I'm shown is a real one, and it's the first.
+6. I can only fill blanks, and only with the throws that the puzzle gave me.
+7. Every puzzle can be won, and following the hints wins it.
