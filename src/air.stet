@@ -1,0 +1,86 @@
+// The clubs in the air, and what one hand's throw does to them.
+import ./jugglers { Club, Hand, Juggler, Pattern }
+import ./throws { Throw }
+
+// A club's latest throw. It's due in the hand `to`, unless it's stolen first.
+pub data Flight { club: Club, from: Hand, to: Hand }
+
+pub type Fault = collision(Club, Club) | empty_hand | nothing_to_steal | dropped(Club)
+
+pub type Air { pub readonly turn: Size, pub readonly flights: List<Flight> }
+  // No club is on the floor: each is due in a hand that has yet to act.
+  claim every flight in @flights { flight.to.turn() >= @turn }
+
+// Both jugglers have been in their steady pattern until now.
+pub fn Air.new(pattern: Pattern) -> Air {
+  claim result.turn == 0
+
+  in_play = Club.all.filter(club => club.first_beat <= pattern.clubs_of(club.first_owner))
+  Air { turn: 0, flights: in_play.map(club => first_flight(club, pattern)) }
+}
+
+fn first_flight(club: Club, pattern: Pattern) -> Flight {
+  to = Hand { juggler: club.first_owner, beat: club.first_beat }
+  Flight { club, from: Hand { ..to, beat: to.beat - pattern.clubs_of(to.juggler) }, to }
+}
+
+// The hand that acts next.
+pub fn Air.hand(self) -> Hand { Hand.of_turn(@turn) }
+
+pub fn Air.due_in(self, hand: Hand) -> List<Club> {
+  @flights.filter(flight => flight.to == hand).map(flight => flight.club)
+}
+
+// Both jugglers act at once, so a club that's thrown on this very beat isn't yet there to steal.
+fn Flight.can_be_stolen_by(self, thief: Hand) -> Bool {
+  @from.beat < thief.beat and @to == Hand { juggler: thief.juggler.partner(), beat: thief.beat + 1 }
+}
+
+fn Flight.is_caught(self, hand: Hand, throw: Throw) -> Bool {
+  @to == hand or (throw is :steal(_) and @can_be_stolen_by(hand))
+}
+
+// The hand that a throw is aimed at.
+fn target(hand: Hand, throw: Throw) -> Hand? {
+  match throw {
+    :rest => none
+    :own(height) | :steal(height) => Hand { ..hand, beat: hand.beat + height }
+    :pass(height) => Hand { juggler: hand.juggler.partner(), beat: hand.beat + height }
+  }
+}
+
+// Has the next hand catch what reaches it and make this throw. Returns the flight that starts, or
+// none if the hand rests. Fails with a Fault, and changes nothing, if the throw is illegal.
+pub fn Air.play(edit self, throw: Throw) -> Flight? {
+  claim @flights.size == old @flights.size
+  claim if fails { identical(self, old self) } else { @turn == old @turn + 1 }
+
+  hand = @hand()
+  caught = @find_catch(throw)
+  some(to) = target(hand, throw) else {
+    if caught is some(at) { fail Fault.dropped(@flights[at].club) }
+    @turn += 1
+    return none
+  }
+
+  if throw is :steal(_) and not @flights.any(flight => flight.can_be_stolen_by(hand)) {
+    fail Fault.nothing_to_steal
+  }
+
+  at = caught else fail Fault.empty_hand
+  @flights[at] = Flight { club: @flights[at].club, from: hand, to }
+  @turn += 1
+  @flights[at]
+}
+
+// Returns the position of the one flight that the next hand catches, if there is one.
+fn Air.find_catch(self, throw: Throw) -> Int? {
+  hand = @hand()
+  first = try @flights.find_where(flight => flight.is_caught(hand, throw))
+  last = try @flights.find_last_where(flight => flight.is_caught(hand, throw))
+  if first != last {
+    fail Fault.collision(@flights[first].club, @flights[last].club)
+  }
+
+  first
+}
