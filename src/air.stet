@@ -1,5 +1,6 @@
 // The clubs in the air, and what one hand's throw does to them.
 import ./jugglers { Club, Hand, Juggler, Pattern }
+import ./rulebook
 import ./throws { Throw }
 
 // A club's latest throw. It's due in the hand `to`, unless it's stolen first.
@@ -11,9 +12,33 @@ pub type Air { pub readonly turn: Size, pub readonly flights: List<Flight> }
   // No club is on the floor: each is due in a hand that has yet to act.
   claim every flight in @flights { flight.to.turn() >= @turn }
 
+  // No club is in two places.
+  claim every i in 0..@flights.size, j in 0..i { @flights[i].club != @flights[j].club }
+
+pub spec fn Flight.course(self) -> rulebook.Course {
+  rulebook.Course { thrown_on: @from.beat, lands_on: @to.beat, catcher: @to.juggler }
+}
+
+// The air holds just the pattern's clubs, and each is where the rulebook says that it is.
+pub spec fn Air.follows(self, pattern: Pattern, routine: [Throw?]) -> Bool {
+  (every club: Club {
+    rulebook.is_in_play(club, pattern) == any flight in @flights { flight.club == club }
+  })
+    and every flight in @flights {
+      flight.course() == rulebook.course_after(flight.club, pattern, routine, @turn)
+    }
+}
+
 // Both jugglers have been in their steady pattern until now.
 pub fn Air.new(pattern: Pattern) -> Air {
-  claim result.turn == 0
+  claim result.turn == 0 and result.flights.size == pattern.ann + pattern.ben
+  claim every club: Club {
+    rulebook.is_in_play(club, pattern) == any flight in result.flights { flight.club == club }
+  }
+
+  claim every flight in result.flights {
+    flight.course() == rulebook.first_course(flight.club, pattern)
+  }
 
   in_play = Club.all.filter(club => club.first_beat <= pattern.clubs_of(club.first_owner))
   Air { turn: 0, flights: in_play.map(club => first_flight(club, pattern)) }
@@ -28,7 +53,20 @@ fn first_flight(club: Club, pattern: Pattern) -> Flight {
 pub fn Air.hand(self) -> Hand { Hand.of_turn(@turn) }
 
 pub fn Air.due_in(self, hand: Hand) -> List<Club> {
+  claim (result.size == 1) == @has_one_due(hand.juggler, hand.beat)
+
   @flights.filter(flight => flight.to == hand).map(flight => flight.club)
+}
+
+pub spec fn Air.is_due(self, at: Int, catcher: Juggler, beat: Int) -> Bool {
+  0 <= at < @flights.size and @flights[at].to.juggler == catcher and @flights[at].to.beat == beat
+}
+
+pub spec fn Air.has_one_due(self, catcher: Juggler, beat: Int) -> Bool {
+  (any at in 0..@flights.size { @is_due(at, catcher, beat) })
+    and every i in 0..@flights.size, j in 0..@flights.size {
+      if @is_due(i, catcher, beat) and @is_due(j, catcher, beat) { i == j }
+    }
 }
 
 // Both jugglers act at once, so a club that's thrown on this very beat isn't yet there to steal.
@@ -49,11 +87,47 @@ fn target(hand: Hand, throw: Throw) -> Hand? {
   }
 }
 
+pub spec fn Air.catches(self, at: Int, throw: Throw) -> Bool {
+  0 <= at < @flights.size and rulebook.is_caught(@flights[at].course(), @turn, throw)
+}
+
+pub spec fn Air.allows(self, throw: Throw) -> Bool {
+  (every i in 0..@flights.size, j in 0..@flights.size {
+    if @catches(i, throw) and @catches(j, throw) { i == j }
+  })
+    and (throw is not :rest) == (any at in 0..@flights.size { @catches(at, throw) })
+    and (throw is :steal(_))
+      == (any flight in @flights { rulebook.is_stolen(flight.course(), @turn, throw) })
+}
+
+pub spec fn Air.catches_club(self, club: Club, throw: Throw) -> Bool {
+  any at, flight in @flights { flight.club == club and @catches(at, throw) }
+}
+
+// Whether this throw really has this fault.
+pub spec fn Air.shows(self, fault: Fault, throw: Throw) -> Bool {
+  match fault {
+    :collision(a, b) => a != b and @catches_club(a, throw) and @catches_club(b, throw)
+    :empty_hand => throw is not :rest and every at in 0..@flights.size { not @catches(at, throw) }
+    :nothing_to_steal => throw is :steal(_)
+      and every flight in @flights { not rulebook.is_stolen(flight.course(), @turn, throw) }
+    :dropped(club) => throw is :rest and @catches_club(club, throw)
+  }
+}
+
 // Has the next hand catch what reaches it and make this throw. Returns the flight that starts, or
 // none if the hand rests. Fails with a Fault, and changes nothing, if the throw is illegal.
 pub fn Air.play(edit self, throw: Throw) -> Flight? {
   claim @flights.size == old @flights.size
   claim if fails { identical(self, old self) } else { @turn == old @turn + 1 }
+  claim succeeds == (old self).allows(throw)
+  claim if fails Fault(fault) { @shows(fault, throw) }
+  claim if succeeds {
+    every at, before in old @flights {
+      @flights[at].club == before.club
+        and @flights[at].course() == rulebook.next_course(before.course(), old @turn, throw)
+    }
+  }
 
   hand = @hand()
   caught = @find_catch(throw)

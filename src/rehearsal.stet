@@ -1,6 +1,9 @@
 // Runs a routine as far as it goes, and judges it.
+part proofs/rehearsal
+
 import ./air { Air, Fault, Flight }
 import ./jugglers { Club, Hand, Juggler, Pattern }
+import ./rulebook
 import ./throws { Throw }
 
 // The jugglers start in `pattern`, and have to end in it with the `named` clubs on the other side.
@@ -20,9 +23,29 @@ pub data Rehearsal { verdict: Verdict, air: Air, thrown: List<Flight> }
 pub fn rehearse(goal: Goal, routine: [Throw?]) -> Rehearsal {
   require routine.size % 2 == 0
 
+  claim (result.verdict is :won) == rulebook.wins(goal.pattern, goal.named, routine)
+
+  // No club appears or vanishes, and each is where the throws so far have sent it.
+  claim result.air.flights.size == goal.pattern.ann + goal.pattern.ben
+  claim result.air.follows(goal.pattern, routine)
+
+  // It gets past legal throws only, and stops early only at a blank or a real fault.
+  claim every turn in 0..result.air.turn { rulebook.is_legal(goal.pattern, routine, turn) }
+  claim match result.verdict {
+    :waiting => routine.get(result.air.turn) is some(none)
+    :fault(fault) =>
+      routine.get(result.air.turn) is some(some(throw)) and result.air.shows(fault, throw)
+    :unsteady(_) | :not_swapped(_) | :won => result.air.turn == routine.size
+  }
+
   var air = Air.new(goal.pattern), thrown = List<Flight>()
-  for entry in routine {
+  for turn, entry in routine {
+    invariant air.turn == turn and air.flights.size == goal.pattern.ann + goal.pattern.ben
+    invariant air.follows(goal.pattern, routine)
+    invariant every done in 0..turn { rulebook.is_legal(goal.pattern, routine, done) }
+
     throw = entry else return Rehearsal { verdict: :waiting, air, thrown }
+    proof allowed_means_legal(air, goal.pattern, routine, throw)
     started = air.play(throw) catch fault {
       return Rehearsal { verdict: :fault(fault), air, thrown }
     }
@@ -30,11 +53,20 @@ pub fn rehearse(goal: Goal, routine: [Throw?]) -> Rehearsal {
     if started is some(flight) { thrown.push(flight) }
   }
 
+  proof steady_agrees(air, goal.pattern, routine, :ann)
+  proof steady_agrees(air, goal.pattern, routine, :ben)
+  proof owners_agree(air, goal.pattern, routine)
   Rehearsal { verdict: judge_ending(goal, air), air, thrown }
 }
 
 // Judges a routine whose throws were all legal, by the clubs that it leaves in the air.
 pub fn judge_ending(goal: Goal, air: Air) -> Verdict {
+  claim result is :unsteady(_) | :not_swapped(_) | :won
+  claim (result is :won)
+    == (is_steady(goal.pattern, air, :ann)
+      and is_steady(goal.pattern, air, :ben)
+      and every club in goal.named { is_swapped(club, air) })
+
   if first_unsteady_hand(goal.pattern, air) is some(hand) { return :unsteady(hand) }
   if goal.named.first_where(club => not has_changed_owners(club, air)) is some(club) {
     return :not_swapped(club)
@@ -44,6 +76,8 @@ pub fn judge_ending(goal: Goal, air: Air) -> Verdict {
 }
 
 fn first_unsteady_hand(pattern: Pattern, air: Air) -> Hand? {
+  claim (result is none) == (is_steady(pattern, air, :ann) and is_steady(pattern, air, :ben))
+
   for ahead in 0..max(pattern.ann, pattern.ben) {
     for juggler in Juggler.all {
       hand = Hand { juggler, beat: air.hand().beat + ahead }
@@ -56,4 +90,17 @@ fn first_unsteady_hand(pattern: Pattern, air: Air) -> Hand? {
 
 fn has_changed_owners(club: Club, air: Air) -> Bool {
   air.flights.any(flight => flight.club == club and flight.to.juggler != club.first_owner)
+}
+
+spec fn is_steady(pattern: Pattern, air: Air, juggler: Juggler) -> Bool {
+  next = rulebook.beat_of(air.turn)
+  every beat in next..next + rulebook.club_count(pattern, juggler) {
+    air.has_one_due(juggler, beat)
+  }
+}
+
+spec fn is_swapped(club: Club, air: Air) -> Bool {
+  any flight in air.flights {
+    flight.club == club and flight.to.juggler != club.first_owner
+  }
 }

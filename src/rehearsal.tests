@@ -161,3 +161,21 @@ fn random_throw(edit rng: random.Rng) -> Throw {
   options: List<Throw> = [:rest, :own(height), :pass(height), :steal(height)]
   options[rng.below(4)]
 }
+
+// This tries the definition of steady against what it's for.
+test "jugglers are steady just when they can carry on with their plain throws" (
+  pattern: Pattern,
+  seed: u32,
+) {
+  goal = Goal { pattern, named: [] }
+  plain_beat: List<Throw?> = [:own(pattern.ann), :own(pattern.ben)]
+  var rng = random.new(seed), routine = List<Throw?>()
+  for _ in 0..200 {
+    var longer = routine + [some(random_throw(edit rng)), some(random_throw(edit rng))]
+    verdict = rehearse(goal, longer).verdict
+    if verdict is :fault(_) { continue }
+    routine = longer
+    for _ in 0..10 { longer.extend(plain_beat) }
+    expect (rehearse(goal, longer).verdict is :fault(_)) == (verdict is :unsteady(_))
+  }
+}
