@@ -1,0 +1,84 @@
+// A puzzle's table of beats, as the player fills it in.
+import ./jugglers { Hand }
+import ./rehearsal { Goal, Rehearsal }
+import ./throws { Throw }
+
+// `given` has an entry for each turn, which is none for a blank. `supply` is what may fill them.
+pub data Puzzle { goal: Goal, given: List<Throw?>, supply: List<Throw> } where given.size % 2 == 0
+
+pub fn Puzzle.beats(self) -> Int { @given.size / 2 }
+
+pub type Refusal = no_such_beat(Int) | not_a_blank(Hand) | none_left(Throw)
+
+pub type Board { pub readonly puzzle: Puzzle, pub readonly routine: List<Throw?> }
+  claim @routine.size == @puzzle.given.size
+
+  // The puzzle's own throws never change.
+  claim every turn, given in @puzzle.given {
+    if given is not none { @routine.get(turn) == some(given) }
+  }
+
+  // The player never uses a throw more often than the puzzle supplies it.
+  claim every throw: Throw {
+    uses(@routine, throw) - uses(@puzzle.given, throw)
+      <= @puzzle.supply.count(each => each == throw)
+  }
+
+spec fn uses(routine: [Throw?], throw: Throw) -> Int { routine.count(entry => entry == throw) }
+
+pub fn Board.new(take puzzle: Puzzle) -> Board {
+  claim result.puzzle == old puzzle and result.routine == old puzzle.given
+
+  Board { routine: puzzle.given, puzzle }
+}
+
+// How many more times the player may use this throw.
+pub fn Board.remaining(self, throw: Throw) -> Int {
+  claim result
+    == @puzzle.supply.count(each => each == throw)
+      + uses(@puzzle.given, throw)
+      - uses(@routine, throw)
+
+  placed = @routine.count(entry => entry == throw) - @puzzle.given.count(entry => entry == throw)
+  @puzzle.supply.count(each => each == throw) - placed
+}
+
+// The unused throws, in the supply's order.
+pub fn Board.tray(self) -> List<Throw> {
+  var tray = List<Throw>()
+  for throw in @puzzle.supply {
+    if tray.count(each => each == throw) < @remaining(throw) { tray.push(throw) }
+  }
+
+  tray
+}
+
+pub fn Board.first_blank(self) -> Hand? { @routine.find(none).map(turn => Hand.of_turn(turn)) }
+
+// Puts a throw in one of the puzzle's blanks, or empties it. What was there returns to the tray.
+pub fn Board.set(edit self, hand: Hand, entry: Throw?) {
+  claim @puzzle == old @puzzle
+  claim succeeds
+    == (1 <= hand.beat <= @puzzle.given.size / 2
+      and @puzzle.given[hand.turn()] is none
+      and (entry is none
+        or entry is some(throw)
+          and (old @routine[hand.turn()] == throw or (old self).remaining(throw) > 0)))
+  claim if fails { @routine == old @routine }
+  claim if succeeds {
+    every turn, now in @routine {
+      now == if turn == hand.turn() { entry } else { old @routine[turn] }
+    }
+  }
+
+  if not (1 <= hand.beat <= @puzzle.beats()) { fail Refusal.no_such_beat(hand.beat) }
+  turn = hand.turn()
+  if @puzzle.given[turn] is not none { fail Refusal.not_a_blank(hand) }
+  if entry is some(throw) and @routine[turn] != throw and @remaining(throw) <= 0 {
+    fail Refusal.none_left(throw)
+  }
+
+  @routine[turn] = entry
+}
+
+pub fn Board.rehearse(self) -> Rehearsal { rehearsal.rehearse(@puzzle.goal, @routine) }
