@@ -44,7 +44,7 @@ pub fn Air.new(pattern: Pattern) -> Air {
   Air { turn: 0, flights: in_play.map(club => first_flight(club, pattern)) }
 }
 
-fn first_flight(club: Club, pattern: Pattern) -> Flight {
+pub fn first_flight(club: Club, pattern: Pattern) -> Flight {
   to = Hand { juggler: club.first_owner, beat: club.first_beat }
   Flight { club, from: Hand { ..to, beat: to.beat - pattern.clubs_of(to.juggler) }, to }
 }
