@@ -1,0 +1,97 @@
+// Puts goals, verdicts and refusals into words.
+import ./air { Air, Fault }
+import ./board { Board, Refusal }
+import ./jugglers { Club, Hand, Juggler }
+import ./rehearsal { Goal, Rehearsal }
+
+pub fn goal_lines(goal: Goal) -> List<Text> {
+  var gifts = List<Text>()
+  for giver in Juggler.all {
+    clubs = goal.named.filter(club => club.first_owner == giver)
+    if not clubs.is_empty() { gifts.push("{giver.partner().title} gets {listed(clubs)}.") }
+  }
+
+  [
+    "Goal: {gifts.join(" ")}",
+    "      Ann ends steady with {goal.pattern.ann} clubs, and Ben with {goal.pattern.ben}.",
+  ]
+}
+
+pub fn verdict_lines(goal: Goal, rehearsal: Rehearsal) -> List<Text> {
+  match rehearsal.verdict {
+    :waiting => waiting_lines(rehearsal.air)
+    :fault(fault) => [fault_line(fault, rehearsal.air.hand())]
+    :unsteady(hand) => unsteady_lines(goal, rehearsal.air, hand)
+    :not_swapped(club) => [
+      "Both are steady, but the {club.name} club ends with {club.first_owner.title}.",
+    ]
+    :won => ["Solved! The clubs have changed owners, and both jugglers are steady."]
+  }
+}
+
+fn waiting_lines(air: Air) -> List<Text> {
+  hand = air.hand()
+  due = air.due_in(hand)
+  holding = if due.is_empty() { "is empty" } else { "catches {listed(due)}" }
+  var lines: List<Text> = [
+    "Next blank, {address(hand)}: on beat {hand.beat}, {named(hand)} {holding}.",
+  ]
+
+  // A rehearsal that stops at a blank hasn't yet reached the collisions that are on their way.
+  crowded = air.flights.map(flight => flight.to).filter(to => air.due_in(to).size > 1)
+  if crowded.min_by(to => to.turn()) is some(first) {
+    lines.push(
+      "Look out: {listed(air.due_in(first))} are due in {named(first)} on beat {first.beat}."
+    )
+  }
+
+  lines
+}
+
+fn fault_line(fault: Fault, hand: Hand) -> Text {
+  place = "on beat {hand.beat}: {named(hand)}"
+  match fault {
+    :collision(first, second) => "Collision {place} catches both {first.name} and {second.name}."
+    :empty_hand => "Empty hand {place} has no club to throw."
+    :nothing_to_steal => "Failed steal {place} finds no club due for {hand.juggler.partner().title} on beat {hand.beat + 1}."
+    :dropped(club) => "Drop {place} is resting when {club.name} comes down."
+  }
+}
+
+fn unsteady_lines(goal: Goal, air: Air, hand: Hand) -> List<Text> {
+  juggler = hand.juggler
+  first = air.hand().beat
+  last = first + goal.pattern.clubs_of(juggler) - 1
+  due = air.due_in(hand)
+  trouble = if due.is_empty() { "be empty" } else { "catch {listed(due)}" }
+  [
+    "Not steady: on beat {hand.beat}, {named(hand)} would {trouble}.",
+    "{juggler.title} needs exactly one club on each of beats {first} to {last}.",
+  ]
+}
+
+pub fn refusal_line(refusal: Refusal, board: Board) -> Text {
+  match refusal {
+    :no_such_beat(beat) =>
+      "There's no beat {beat}. The table has beats 1 to {board.puzzle.beats()}."
+    :not_a_blank(hand) =>
+      "{hand.juggler.title}'s throw on beat {hand.beat} is part of the puzzle, and can't change."
+    :none_left(throw) => "There's no {throw.notation()} in the tray."
+  }
+}
+
+pub fn tray_line(board: Board) -> Text {
+  words = board.tray().map(throw => throw.notation())
+  if words.is_empty() { "Tray: empty" } else { "Tray: {words.join("  ")}" }
+}
+
+// What the player types for a hand, such as a3 for Ann on beat 3.
+pub fn address(hand: Hand) -> Text { "{hand.juggler.name[..1]}{hand.beat}" }
+
+fn named(hand: Hand) -> Text { "{hand.juggler.title}'s {hand.side()} hand" }
+
+fn listed(clubs: [Club]) -> Text {
+  names = clubs.map(club => club.name)
+  if names.size < 2 { return names.join("") }
+  "{names[..names.size - 1].join(", ")} and {names[names.size - 1]}"
+}
