@@ -1,0 +1,37 @@
+// Reads what the player types.
+import ./jugglers { Hand, Juggler }
+import ./throws { Throw }
+
+pub type Command =
+  | fill(List<Throw>)  // the next blanks, in reading order
+  | set(Hand, Throw?)
+  | clear
+  | show
+  | help
+  | quit
+
+pub fn parse(line: Str) -> Command? {
+  lowered = line.lower_ascii()
+  words = lowered.words().list()
+  match words {
+    [] | ["show"] => :show
+    ["help"] | ["?"] => :help
+    ["quit"] | ["exit"] => :quit
+    ["clear"] => :clear
+    ["clear", address] => :set(try parse_hand(address), none)
+    [address, word] if parse_hand(address) is some(hand) => :set(hand, try throws.parse(word))
+    else => :fill(try parse_throws(words))
+  }
+}
+
+// Reads an address such as a3, which is Ann's hand on beat 3.
+fn parse_hand(word: Str) -> Hand? {
+  juggler = try Juggler.all.first_where(juggler => word.starts_with(juggler.name[..1]))
+  Hand { juggler, beat: try Int.of(try word[1..].parse_digits(10)) }
+}
+
+fn parse_throws(words: [Str]) -> List<Throw>? {
+  var parsed = List<Throw>()
+  for word in words { parsed.push(try throws.parse(word)) }
+  parsed
+}

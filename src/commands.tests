@@ -1,0 +1,25 @@
+test parse {
+  ""         => :show
+  "  QUIT "  => :quit
+  "3p"       => :fill([:pass(3)])
+  "4P 0  3s" => :fill([:pass(4), :rest, :steal(3)])
+  "b12 3"    => :set(Hand { juggler: :ben, beat: 12 }, :own(3))
+  "clear A2" => :set(Hand { juggler: :ann, beat: 2 }, none)
+}
+
+test "anything else isn't a command" {
+  expect parse(
+    each(
+      "juggle",
+      "a3",
+      "a 3",
+      "c3 3",
+      "a-1 3",
+      "a3 3 3",
+      "3 x",
+      "clear 3",
+      "é3 3",
+      "a99999999999999999999 3",
+    )
+  ) is none
+}

@@ -1,0 +1,100 @@
+// One sitting: takes each of the player's commands, and returns the lines to print.
+import ./board { Board }
+import ./chart
+import ./commands { Command }
+import ./commentary
+import ./jugglers { Hand }
+import ./levels
+import ./throws { Throw }
+
+pub const welcome = """
+  STEALING THE RED CLUB
+  Fill in Ann's and Ben's throws, so that the named clubs change owners.
+  Type throws, such as 3p, to fill the blanks. Type help for the rules.
+  """
+
+const help = """
+  Ann and Ben each catch and throw once on every beat, with alternate hands.
+    3    The club lands 3 beats later, and the thrower catches it.
+    3p   A pass: it lands 3 beats later, and the partner catches it.
+    3s   A steal: an empty hand snatches the club that's due in the partner's
+         hand on the next beat, and throws it as a 3. The partner gets a gap.
+    0    The hand is empty, and rests.
+  No hand may catch two clubs at once, throw while empty or rest as a club lands.
+  To win, the named clubs have to change owners and both jugglers have to end
+  steady: a juggler with 3 clubs needs one on each of the 3 beats after the bar.
+
+  In the flights, A and B show who catches, * is a steal and ! is an accident.
+
+    3p 4 ...   fill the next blanks from the tray, starting at [??]
+    a3 4p      put 4p in Ann's blank on beat 3 (b3 is Ben's)
+    clear a3   empty that blank, or with clear alone, every blank
+    show       draw the puzzle again
+    quit       leave
+  """
+
+type TooManyThrows { blanks: Int }
+
+pub type Game { level: Size, board: Board }
+
+pub fn Game.new() -> Game { Game { level: 0, board: Board.new(levels.all[0].puzzle) } }
+
+// A command that's refused changes nothing.
+pub fn Game.respond(edit self, command: Command) -> List<Text> {
+  @run(command) catch refusal {
+    match refusal {
+      board.Refusal(reason) => [commentary.refusal_line(reason, @board)]
+      TooManyThrows(extra) => [too_many_line(extra.blanks)]
+    }
+  }
+}
+
+fn Game.run(edit self, command: Command) -> List<Text> {
+  match command {
+    :fill(throws) => @change_to(filled(@board, throws))
+    :set(hand, entry) => @change_to(with_entry(@board, hand, entry))
+    :clear => @change_to(Board.new(@board.puzzle))
+    :show => @screen()
+    :help => help.lines().map(line => copy line)
+    :quit => ["The clubs go back in the bag."]
+  }
+}
+
+fn Game.change_to(edit self, take changed: Board) -> List<Text> {
+  @board = changed
+  @screen()
+}
+
+pub fn Game.screen(self) -> List<Text> {
+  level = levels.all[@level]
+  goal = @board.puzzle.goal
+  rehearsal = @board.rehearse()
+  var lines: List<Text> = ["", "Puzzle {@level + 1} of {levels.all.size}: {level.title}"]
+  lines += commentary.goal_lines(goal)
+  lines += ["Tip:  {level.tip}", ""]
+  lines += chart.draw(@board, rehearsal)
+  lines += ["", commentary.tray_line(@board)]
+  lines + commentary.verdict_lines(goal, rehearsal)
+}
+
+fn filled(take board: Board, throws: [Throw]) -> Board {
+  for placed, throw in throws {
+    hand = board.first_blank() else fail TooManyThrows { blanks: placed }
+    board.set(hand, throw)
+  }
+
+  board
+}
+
+fn with_entry(take board: Board, hand: Hand, entry: Throw?) -> Board {
+  board.set(hand, entry)
+  board
+}
+
+fn too_many_line(blanks: Int) -> Text {
+  if blanks == 0 {
+    return "Every blank is filled. To change one, name it, as in a3 4p."
+  }
+
+  "That's too many throws for {blanks.with_noun("blank", "blanks")}."
+}

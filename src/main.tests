@@ -1,0 +1,62 @@
+// These tests run the real main on a simulated machine.
+import server/scenarios { becomes_true, run_command, start_command }
+
+fn with_game(scene: fn()) { scenarios.run(main, autostart: false, scene) }
+
+// Returns all that the game prints for this input.
+fn played(input: [u8]) -> Text {
+  outcome = run_command("", input: input)
+  expect outcome.exit_code == 0 and outcome.stderr == ""
+  outcome.stdout
+}
+
+fn last_line(input: [u8]) -> Text {
+  played(input).lines().last() else panic("nothing was printed")
+}
+
+test "the first puzzle can be lost, mended and won" with scenarios {
+  with_game(() => {
+    expect last_line("") == "Next blank, a1: on beat 1, Ann's right hand catches red."
+    expect last_line("3 3p\n").starts_with("Ann needs exactly one club")
+    expect last_line("3 3p\na1 3p\n").starts_with("Solved!")
+    expect last_line("3 3p\nclear\n3p\n3p").starts_with("Solved!")
+    expect last_line("3p 3p\nclear b1\n").starts_with("Next blank, b1")
+  })
+}
+
+test "each refusal says why" with scenarios {
+  with_game(() => {
+    expect last_line("5\n") == "There's no 5 in the tray."
+    expect last_line("a2 3\n") == "Ann's throw on beat 2 is part of the puzzle, and can't change."
+    expect last_line("b4 3\n") == "There's no beat 4. The table has beats 1 to 3."
+    expect last_line("3 3p 3p\n") == "That's too many throws for 2 blanks."
+    expect last_line("3 3p\n3p\n") == "Every blank is filled. To change one, name it, as in a3 4p."
+    expect last_line([0xff, 0x1b, '\n'])
+      == "That isn't a throw or a command. Type help to see them."
+  })
+}
+
+test "a line with one bad throw places none" with scenarios {
+  with_game(() => {
+    expect last_line("3p 5\nshow\n").starts_with("Next blank, a1")
+  })
+}
+
+test "it answers each line as it arrives, and quit ends it" with scenarios {
+  with_game(() => {
+    process = start_command("")
+    expect becomes_true(1s, () => process.stdout().contains("Next blank, a1"))
+    process.type_text("help\n")
+    expect becomes_true(1s, () => process.stdout().contains("A steal:"))
+    process.type_text("quit\n3p\n")
+    expect process.wait_for_exit(1s) == 0
+    expect process.stdout().ends_with("The clubs go back in the bag.\n")
+  })
+}
+
+test "it takes no arguments" with scenarios {
+  with_game(() => {
+    expect run_command("--help").stdout.contains("A timing puzzle")
+    expect run_command("3").exit_code == 2
+  })
+}
