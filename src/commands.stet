@@ -6,6 +6,9 @@ pub type Command =
   | fill(List<Throw>)  // the next blanks, in reading order
   | set(Hand, Throw?)
   | clear
+  | list
+  | open(Int)  // a puzzle, by its number
+  | next
   | show
   | help
   | quit
@@ -17,6 +20,9 @@ pub fn parse(line: Str) -> Command? {
     [] | ["show"] => :show
     ["help"] | ["?"] => :help
     ["quit"] | ["exit"] => :quit
+    ["list"] => :list
+    ["puzzle", number] => :open(try number.to_int())
+    ["next"] => :next
     ["clear"] => :clear
     ["clear", address] => :set(try parse_hand(address), none)
     [address, word] if parse_hand(address) is some(hand) => :set(hand, try throws.parse(word))

@@ -29,21 +29,30 @@ const help = """
     3p 4 ...   fill the next blanks from the tray, starting at [??]
     a3 4p      put 4p in Ann's blank on beat 3 (b3 is Ben's)
     clear a3   empty that blank, or with clear alone, every blank
+    next       go on to the next puzzle
+    list       list the puzzles, and puzzle 5 opens the fifth
     show       draw the puzzle again
     quit       leave
   """
 
 type TooManyThrows { blanks: Int }
 
-pub type Game { level: Size, board: Board }
+// The player's work on one level, which is kept while they try others.
+type Attempt { board: Board, was_solved: Bool = false }
 
-pub fn Game.new() -> Game { Game { level: 0, board: Board.new(levels.all[0].puzzle) } }
+pub type Game { attempts: List<Attempt>, level: Size } where level < attempts.size
+
+pub fn Game.new() -> Game {
+  Game { attempts: levels.all.map(level => Attempt { board: Board.new(level.puzzle) }), level: 0 }
+}
+
+fn Game.board(self) -> read Board { @attempts[@level].board }
 
 // A command that's refused changes nothing.
 pub fn Game.respond(edit self, command: Command) -> List<Text> {
   @run(command) catch refusal {
     match refusal {
-      board.Refusal(reason) => [commentary.refusal_line(reason, @board)]
+      board.Refusal(reason) => [commentary.refusal_line(reason, @board())]
       TooManyThrows(extra) => [too_many_line(extra.blanks)]
     }
   }
@@ -51,9 +60,12 @@ pub fn Game.respond(edit self, command: Command) -> List<Text> {
 
 fn Game.run(edit self, command: Command) -> List<Text> {
   match command {
-    :fill(throws) => @change_to(filled(@board, throws))
-    :set(hand, entry) => @change_to(with_entry(@board, hand, entry))
-    :clear => @change_to(Board.new(@board.puzzle))
+    :fill(throws) => @change_to(filled(@board(), throws))
+    :set(hand, entry) => @change_to(with_entry(@board(), hand, entry))
+    :clear => @change_to(Board.new(@board().puzzle))
+    :list => @list()
+    :open(number) => @open(number)
+    :next => @open(@level + 2)
     :show => @screen()
     :help => help.lines().map(line => copy line)
     :quit => ["The clubs go back in the bag."]
@@ -61,20 +73,51 @@ fn Game.run(edit self, command: Command) -> List<Text> {
 }
 
 fn Game.change_to(edit self, take changed: Board) -> List<Text> {
-  @board = changed
+  edit attempt = @attempts[@level]
+  if changed.rehearse().verdict is :won { attempt.was_solved = true }
+  attempt.board = changed
   @screen()
+}
+
+fn Game.open(edit self, number: Int) -> List<Text> {
+  if not (1 <= number <= @attempts.size) {
+    return ["There's no puzzle {number}. Type list to see all {@attempts.size}."]
+  }
+
+  @level = number - 1
+  @screen()
+}
+
+fn Game.list(self) -> List<Text> {
+  List.filled_by(@attempts.size, level => {
+    cursor = if level == @level { ">" } else { " " }
+    solved = if @attempts[level].was_solved { " (solved)" } else { "" }
+    "{cursor}{"{level + 1}".pad_start(3)}  {levels.all[level].title}{solved}"
+  })
 }
 
 pub fn Game.screen(self) -> List<Text> {
   level = levels.all[@level]
-  goal = @board.puzzle.goal
-  rehearsal = @board.rehearse()
+  goal = @board().puzzle.goal
+  rehearsal = @board().rehearse()
   var lines: List<Text> = ["", "Puzzle {@level + 1} of {levels.all.size}: {level.title}"]
   lines += commentary.goal_lines(goal)
   lines += ["Tip:  {level.tip}", ""]
-  lines += chart.draw(@board, rehearsal)
-  lines += ["", commentary.tray_line(@board)]
-  lines + commentary.verdict_lines(goal, rehearsal)
+  lines += chart.draw(@board(), rehearsal)
+  lines += ["", commentary.tray_line(@board())]
+  lines += commentary.verdict_lines(goal, rehearsal)
+  if rehearsal.verdict is :won { lines.push(@onward_line()) }
+  lines
+}
+
+fn Game.onward_line(self) -> Text {
+  if @attempts.all(attempt => attempt.was_solved) {
+    "That's every puzzle. Ann and Ben take a bow, with each other's clubs."
+  } else if @level + 1 < @attempts.size {
+    "Type next for the next puzzle."
+  } else {
+    "Type list to see which puzzles are left."
+  }
 }
 
 fn filled(take board: Board, throws: [Throw]) -> Board {

@@ -1,6 +1,12 @@
 // These tests run the real main on a simulated machine.
 import server/scenarios { becomes_true, run_command, start_command }
 
+const solved = """
+  Solved! The clubs have changed owners, and both jugglers are steady.
+  Type next for the next puzzle.
+
+  """
+
 fn with_game(scene: fn()) { scenarios.run(main, autostart: false, scene) }
 
 // Returns all that the game prints for this input.
@@ -18,8 +24,8 @@ test "the first puzzle can be lost, mended and won" with scenarios {
   with_game(() => {
     expect last_line("") == "Next blank, a1: on beat 1, Ann's right hand catches red."
     expect last_line("3 3p\n").starts_with("Ann needs exactly one club")
-    expect last_line("3 3p\na1 3p\n").starts_with("Solved!")
-    expect last_line("3 3p\nclear\n3p\n3p").starts_with("Solved!")
+    expect played("3 3p\na1 3p\n").ends_with(solved)
+    expect played("3 3p\nclear\n3p\n3p").ends_with(solved)
     expect last_line("3p 3p\nclear b1\n").starts_with("Next blank, b1")
   })
 }
@@ -58,5 +64,18 @@ test "it takes no arguments" with scenarios {
   with_game(() => {
     expect run_command("--help").stdout.contains("A timing puzzle")
     expect run_command("3").exit_code == 2
+  })
+}
+
+test "each puzzle keeps its throws while the player tries others" with scenarios {
+  with_game(() => {
+    expect last_line("3p\nnext\n").starts_with("Next blank, a3")
+    expect last_line("3p\nnext\npuzzle 1\n").starts_with("Next blank, b1")
+    expect played("3p 3p\nclear\nnext\nlist\n")
+      .contains("   1  Fair Trade (solved)\n>  2  Second Chance\n")
+    expect last_line("puzzle 0\n") == "There's no puzzle 0. Type list to see all 11."
+    expect last_line("puzzle 11\nnext\n") == "There's no puzzle 12. Type list to see all 11."
+    expect last_line("puzzle 11\n4p 4 5p 5s 5 5p 3s 4s 5p\n")
+      == "Type list to see which puzzles are left."
   })
 }
