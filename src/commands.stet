@@ -6,6 +6,8 @@ pub type Command =
   | fill(List<Throw>)  // the next blanks, in reading order
   | set(Hand, Throw?)
   | clear
+  | undo
+  | hint
   | list
   | open(Int)  // a puzzle, by its number
   | next
@@ -20,6 +22,8 @@ pub fn parse(line: Str) -> Command? {
     [] | ["show"] => :show
     ["help"] | ["?"] => :help
     ["quit"] | ["exit"] => :quit
+    ["undo"] => :undo
+    ["hint"] => :hint
     ["list"] => :list
     ["puzzle", number] => :open(try number.to_int())
     ["next"] => :next

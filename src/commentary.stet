@@ -1,8 +1,9 @@
-// Puts goals, verdicts and refusals into words.
+// Puts goals, verdicts, refusals and hints into words.
 import ./air { Air, Fault }
 import ./board { Board, Refusal }
 import ./jugglers { Club, Hand, Juggler }
 import ./rehearsal { Goal, Rehearsal }
+import ./solver { Hint }
 
 pub fn goal_lines(goal: Goal) -> List<Text> {
   var gifts = List<Text>()
@@ -77,6 +78,16 @@ pub fn refusal_line(refusal: Refusal, board: Board) -> Text {
     :not_a_blank(hand) =>
       "{hand.juggler.title}'s throw on beat {hand.beat} is part of the puzzle, and can't change."
     :none_left(throw) => "There's no {throw.notation()} in the tray."
+  }
+}
+
+pub fn hint_line(hint: Hint) -> Text {
+  match hint {
+    :take_back(hand) =>
+      "Hint: {hand.juggler.title}'s throw on beat {hand.beat} is wrong. Type clear {address(hand)}"
+    :place(hand, throw) => "Hint: type {address(hand)} {throw.notation()}"
+    :already_solved => "This puzzle is solved already."
+    :unsolvable => "This puzzle has no solution."
   }
 }
 

@@ -5,6 +5,7 @@ import ./commands { Command }
 import ./commentary
 import ./jugglers { Hand }
 import ./levels
+import ./solver
 import ./throws { Throw }
 
 pub const welcome = """
@@ -29,6 +30,8 @@ const help = """
     3p 4 ...   fill the next blanks from the tray, starting at [??]
     a3 4p      put 4p in Ann's blank on beat 3 (b3 is Ben's)
     clear a3   empty that blank, or with clear alone, every blank
+    undo       take back your last change
+    hint       point out one wrong throw, or give one right one
     next       go on to the next puzzle
     list       list the puzzles, and puzzle 5 opens the fifth
     show       draw the puzzle again
@@ -38,7 +41,7 @@ const help = """
 type TooManyThrows { blanks: Int }
 
 // The player's work on one level, which is kept while they try others.
-type Attempt { board: Board, was_solved: Bool = false }
+type Attempt { board: Board, earlier: List<Board> = [], was_solved: Bool = false }
 
 pub type Game { attempts: List<Attempt>, level: Size } where level < attempts.size
 
@@ -63,6 +66,8 @@ fn Game.run(edit self, command: Command) -> List<Text> {
     :fill(throws) => @change_to(filled(@board(), throws))
     :set(hand, entry) => @change_to(with_entry(@board(), hand, entry))
     :clear => @change_to(Board.new(@board().puzzle))
+    :undo => @undo()
+    :hint => [commentary.hint_line(solver.hint(@board()))]
     :list => @list()
     :open(number) => @open(number)
     :next => @open(@level + 2)
@@ -75,7 +80,16 @@ fn Game.run(edit self, command: Command) -> List<Text> {
 fn Game.change_to(edit self, take changed: Board) -> List<Text> {
   edit attempt = @attempts[@level]
   if changed.rehearse().verdict is :won { attempt.was_solved = true }
-  attempt.board = changed
+  if changed.routine != attempt.board.routine {
+    attempt.earlier.push(replace(edit attempt.board, changed))
+  }
+
+  @screen()
+}
+
+fn Game.undo(edit self) -> List<Text> {
+  edit attempt = @attempts[@level]
+  attempt.board = attempt.earlier.pop() else return ["There's nothing to undo."]
   @screen()
 }
 

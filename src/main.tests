@@ -79,3 +79,19 @@ test "each puzzle keeps its throws while the player tries others" with scenarios
       == "Type list to see which puzzles are left."
   })
 }
+
+test "undo takes back one line's change to this puzzle" with scenarios {
+  with_game(() => {
+    expect last_line("3p 3\nundo\n").starts_with("Next blank, a1")
+    expect last_line("3p\nclear\nclear\n5\nundo\n").starts_with("Next blank, b1")
+    expect last_line("3p\nnext\nundo\n") == "There's nothing to undo."
+  })
+}
+
+test "a hint says what to type" with scenarios {
+  with_game(() => {
+    expect last_line("hint\n") == "Hint: type a1 3p"
+    expect last_line("b1 4p\nhint\n") == "Hint: Ben's throw on beat 1 is wrong. Type clear b1"
+    expect last_line("3p 3p\nhint\n") == "This puzzle is solved already."
+  })
+}

@@ -1,7 +1,7 @@
+import random
 import ./jugglers { Pattern }
 import ./levels
 import ./rehearsal
-import ./throws { Throw }
 
 // Tries every order of the supply, with no board and no pruning.
 fn brute_force(puzzle: Puzzle, routine: [Throw?], unused: [Throw]) -> Set<List<Throw?>> {
@@ -33,4 +33,30 @@ test "a puzzle may have no solution" {
 
 test "every level has exactly one solution" {
   expect solutions(levels.all[each(0..levels.all.size)].puzzle).size == 1
+}
+
+test "a puzzle with no solution has no hint" {
+  expect hint(Board.new(levels.puzzle(Pattern { ann: 3, ben: 3 }, [:red], "_", "_", "3")))
+    == :unsolvable
+}
+
+test "following the hints wins, whatever is in the blanks" (seed: u32) {
+  var rng = random.new(seed)
+  var board = Board.new(levels.all[rng.below(levels.all.size)].puzzle)
+  for turn in 0..board.routine.size {
+    if board.routine[turn] is none and rng.below(4) > 0 {
+      board.set(Hand.of_turn(turn), rng.choice(board.tray()))
+    }
+  }
+
+  // Each blank needs at most one hint to empty it, and one to fill it.
+  for _ in 0..2 * board.puzzle.given.count(entry => entry is none) {
+    match hint(board) {
+      :take_back(hand) => board.set(hand, none)
+      :place(hand, throw) => board.set(hand, throw)
+      :already_solved | :unsolvable => break
+    }
+  }
+
+  expect board.rehearse().verdict == :won and hint(board) == :already_solved
 }
