@@ -1,16 +1,18 @@
 // Draws a board as a table of beats, with each club's flights below it in the same columns.
+import colors { ColorSupport }
 import ./air { Flight }
 import ./board { Board }
 import ./jugglers { Club, Hand, Juggler }
+import ./paint { paint }
 import ./rehearsal { Rehearsal }
 
 const label_width = 12
 const beat_width = 5  // A cell has four characters, and then a gap.
 
-data Chart { board: read Board, rehearsal: read Rehearsal, last_beat: Int }
+data Chart { board: read Board, rehearsal: read Rehearsal, last_beat: Int, palette: ColorSupport }
 
-pub fn draw(board: Board, rehearsal: Rehearsal) -> List<Text> {
-  chart = Chart { board, rehearsal, last_beat: last_beat(board, rehearsal) }
+pub fn draw(board: Board, rehearsal: Rehearsal, palette: ColorSupport) -> List<Text> {
+  chart = Chart { board, rehearsal, last_beat: last_beat(board, rehearsal), palette }
   chart.table() + [""] + rehearsal.air.flights.map(flight => chart.lane(flight.club))
 }
 
@@ -61,7 +63,7 @@ fn Chart.hand_in_trouble(self) -> Hand? {
 // What the hand caught, or if the rehearsal didn't get past it, what's due there so far.
 fn Chart.catch_cell(self, hand: Hand) -> Text {
   if @rehearsal.thrown.first_where(flight => flight.from == hand) is some(flight) {
-    return flight.club.name
+    return @club_cell(flight.club)
   }
 
   if hand == @rehearsal.air.hand() and @rehearsal.verdict is :fault(:collision(_, _)) {
@@ -70,9 +72,14 @@ fn Chart.catch_cell(self, hand: Hand) -> Text {
 
   match @rehearsal.air.due_in(hand) {
     [] => " ."
-    [club] => club.name
+    [club] => @club_cell(club)
     else => "BANG"
   }
+}
+
+// This is padded first, since a color's codes would count toward its width.
+fn Chart.club_cell(self, club: Club) -> Text {
+  paint(club.name.pad_end(beat_width - 1), club, @palette)
 }
 
 fn Chart.throw_cell(self, hand: Hand) -> Text {
@@ -95,7 +102,7 @@ fn Chart.lane(self, club: Club) -> Text {
   }
 
   if @is_in_fault(club) { marks.add("!") }
-  @lane_label(club).pad_end(label_width) + marks
+  paint(@lane_label(club).pad_end(label_width) + marks, club, @palette)
 }
 
 // A club is last seen where it's due, unless it was stolen into a collision.

@@ -8,7 +8,7 @@ fn drawn(level: Int, words: Str) -> Text {
     board.set(board.first_blank() else panic("no blank is left"), throws.parse(word))
   }
 
-  draw(board, board.rehearse()).join("\n")
+  draw(board, board.rehearse(), :plain).join("\n")
 }
 
 test "clubs are followed as far as the first blank" {

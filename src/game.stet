@@ -1,4 +1,5 @@
 // One sitting: takes each of the player's commands, and returns the lines to print.
+import colors { ColorSupport }
 import ./board { Board }
 import ./chart
 import ./commands { Command }
@@ -43,10 +44,15 @@ type TooManyThrows { blanks: Int }
 // The player's work on one level, which is kept while they try others.
 type Attempt { board: Board, earlier: List<Board> = [], was_solved: Bool = false }
 
-pub type Game { attempts: List<Attempt>, level: Size } where level < attempts.size
+pub type Game { attempts: List<Attempt>, level: Size, palette: ColorSupport }
+  where level < attempts.size
 
-pub fn Game.new() -> Game {
-  Game { attempts: levels.all.map(level => Attempt { board: Board.new(level.puzzle) }), level: 0 }
+pub fn Game.new(palette: ColorSupport) -> Game {
+  Game {
+    attempts: levels.all.map(level => Attempt { board: Board.new(level.puzzle) }),
+    level: 0,
+    palette,
+  }
 }
 
 fn Game.board(self) -> read Board { @attempts[@level].board }
@@ -117,7 +123,7 @@ pub fn Game.screen(self) -> List<Text> {
   var lines: List<Text> = ["", "Puzzle {@level + 1} of {levels.all.size}: {level.title}"]
   lines += commentary.goal_lines(goal)
   lines += ["Tip:  {level.tip}", ""]
-  lines += chart.draw(@board(), rehearsal)
+  lines += chart.draw(@board(), rehearsal, @palette)
   lines += ["", commentary.tray_line(@board())]
   lines += commentary.verdict_lines(goal, rehearsal)
   if rehearsal.verdict is :won { lines.push(@onward_line()) }

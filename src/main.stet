@@ -1,6 +1,7 @@
 // Reads the player's lines from standard input, and prints the game's answers.
 import cli
 import io
+import terminal
 import ./commands
 import ./game { Game }
 
@@ -28,7 +29,7 @@ fn answer(edit game: Game, line: [u8]) {
 fn main() -> u8 {
   _ = cli.read<Options>("red-club") catch e { return cli.report(e) }
   Console.print(game.welcome)
-  var sitting = Game.new()
+  var sitting = Game.new(terminal.palette(:output))
   print_lines(sitting.screen())
   io.each_stdin_line(line => answer(edit sitting, line)) catch e {
     return match e {

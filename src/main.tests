@@ -95,3 +95,20 @@ test "a hint says what to type" with scenarios {
     expect last_line("3p 3p\nhint\n") == "This puzzle is solved already."
   })
 }
+
+fn shown_on_terminal(variables: Str) -> Text {
+  process = start_command(variables, has_terminal: true)
+  process.type_text("quit\n")
+  expect process.wait_for_exit(1s) == 0
+  process.terminal_output()
+}
+
+test "clubs are in color on a terminal, and the columns stay lined up" with scenarios {
+  with_game(() => {
+    expect shown_on_terminal("TERM=xterm-256color")
+      .contains("\u{1b}[38;5;196mred \u{1b}[0m \u{1b}[38;5;178mgold")
+    expect shown_on_terminal("TERM=xterm").contains("\u{1b}[91mred  to Ben _A\u{1b}[0m")
+    expect not shown_on_terminal("TERM=xterm NO_COLOR=1").contains("\u{1b}")
+    expect not played("").contains("\u{1b}")
+  })
+}
