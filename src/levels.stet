@@ -43,7 +43,7 @@ pub const all: List<Level> = [
   },
   Level {
     title: "Stealing the Red Club",
-    tip: "With an s, an empty hand snatches the club that the partner would catch next.",
+    tip: "With an s, an empty hand snatches the partner's next club, a beat early.",
     puzzle: puzzle(three_each, [:red], ann: "_ 4 4 4 0", ben: "_ _ 3 _ 3", supply: "1 3 3p 3s 4"),
   },
   Level {
