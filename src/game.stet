@@ -126,7 +126,13 @@ pub fn Game.screen(self) -> List<Text> {
   lines += chart.draw(@board(), rehearsal, @palette)
   lines += ["", commentary.tray_line(@board())]
   lines += commentary.verdict_lines(goal, rehearsal)
-  if rehearsal.verdict is :won { lines.push(@onward_line()) }
+  match rehearsal.verdict {
+    :waiting => {}
+    :fault(_) | :unsteady(_) | :not_swapped(_) =>
+      lines.push("Type undo or clear to try again, or hint if you're stuck.")
+    :won => lines.push(@onward_line())
+  }
+
   lines
 }
 

@@ -1,6 +1,13 @@
 // These tests run the real main on a simulated machine.
 import server/scenarios { becomes_true, run_command, start_command }
 
+const lost = """
+  Not steady: on beat 4, Ann's left hand would catch red and blue.
+  Ann needs exactly one club on each of beats 4 to 6.
+  Type undo or clear to try again, or hint if you're stuck.
+
+  """
+
 const solved = """
   Solved! The clubs have changed owners, and both jugglers are steady.
   Type next for the next puzzle.
@@ -23,7 +30,7 @@ fn last_line(input: [u8]) -> Text {
 test "the first puzzle can be lost, mended and won" with scenarios {
   with_game(() => {
     expect last_line("") == "Next blank, a1: on beat 1, Ann's right hand catches red."
-    expect last_line("3 3p\n").starts_with("Ann needs exactly one club")
+    expect played("3 3p\n").ends_with(lost)
     expect played("3 3p\na1 3p\n").ends_with(solved)
     expect played("3 3p\nclear\n3p\n3p").ends_with(solved)
     expect last_line("3p 3p\nclear b1\n").starts_with("Next blank, b1")
