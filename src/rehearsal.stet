@@ -42,6 +42,8 @@ pub fn rehearse(goal: Goal, routine: [Throw?]) -> Rehearsal {
   for turn, entry in routine {
     invariant air.turn == turn and air.flights.size == goal.pattern.ann + goal.pattern.ben
     invariant air.follows(goal.pattern, routine)
+
+    // An illegal throw ends the loop, so every turn so far was legal.
     invariant every done in 0..turn { rulebook.is_legal(goal.pattern, routine, done) }
 
     throw = entry else return Rehearsal { verdict: :waiting, air, thrown }
@@ -54,6 +56,8 @@ pub fn rehearse(goal: Goal, routine: [Throw?]) -> Rehearsal {
   }
 
   proof steady_agrees(air, goal.pattern, routine, :ann)
+
+  // The ending is judged for both jugglers.
   proof steady_agrees(air, goal.pattern, routine, :ben)
   proof owners_agree(air, goal.pattern, routine)
   Rehearsal { verdict: judge_ending(goal, air), air, thrown }

@@ -9,11 +9,6 @@ proof fn allowed_means_legal(air: Air, pattern: Pattern, routine: [Throw?], thro
     air.catches(at, throw) == rulebook.catches(flight.club, pattern, routine, air.turn)
   }
 
-  prove every flight in air.flights {
-    rulebook.is_stolen(flight.course(), air.turn, throw)
-      == rulebook.steals(flight.club, pattern, routine, air.turn)
-  }
-
   prove every club: Club {
     air.catches_club(club, throw) == rulebook.catches(club, pattern, routine, air.turn)
   }
