@@ -13,3 +13,16 @@
 5. The mistake that I'm shown is a real one, and it's the first.
 6. I can only fill blanks, and only with the throws that the puzzle gave me.
 7. Every puzzle can be won, and following the hints wins it.
+
+## Other rules
+- Clubs are followed in reading order, Ann before Ben on each beat, and only as far as the first blank. If both go wrong on one beat, Ann's fault is the one shown.
+- Two clubs that are due in one hand beyond that blank get a warning, and become a collision when the rehearsal reaches them.
+- Both jugglers act at once, so a club can't be stolen on the beat that it's thrown.
+- Stealing with a hand that a club lands in is a collision, and so is stealing when two clubs are due for the partner.
+- Both jugglers use the right hand on odd beats and the left on even ones.
+- Throws may be left over in the tray.
+- An illegal throw may be placed, and is then shown as a fault. A line that's refused places none of its throws.
+- Every puzzle is open from the start. Each keeps its own throws and undo history until the program ends, and nothing is saved.
+- A puzzle stays marked as solved if its throws are changed afterward.
+- A hint names a wrong throw before it gives a right one, and never changes the table.
+- Commands ignore case, and an empty line draws the puzzle again. `quit` or the end of input exits with 0.
