@@ -19,6 +19,8 @@ pub spec fn Flight.course(self) -> rulebook.Course {
   rulebook.Course { thrown_on: @from.beat, lands_on: @to.beat, catcher: @to.juggler }
 }
 
+pub spec fn Flight.thrown_turn(self) -> Int { rulebook.turn_of(@from.juggler, @from.beat) }
+
 // The air holds just the pattern's clubs, and each is where the rulebook says that it is.
 pub spec fn Air.follows(self, pattern: Pattern, routine: [Throw?]) -> Bool {
   (every club: Club {
@@ -127,6 +129,13 @@ pub fn Air.play(edit self, throw: Throw) -> Flight? {
       @flights[at].club == before.club
         and @flights[at].course() == rulebook.next_course(before.course(), old @turn, throw)
     }
+  }
+
+  claim if succeeds { (result is none) == (throw is :rest) }
+  claim if succeeds and result is some(flight) {
+    flight.thrown_turn() == old @turn
+      and (old self).catches_club(flight.club, throw)
+      and @flights.has(flight)
   }
 
   hand = @hand()

@@ -19,6 +19,22 @@ pub type Verdict =
 // `air` is where the rehearsal stopped, and `thrown` has each flight that the routine started.
 pub data Rehearsal { verdict: Verdict, air: Air, thrown: List<Flight> }
 
+// `thrown` has just the flights that the routine's first `turns` turns start, in order.
+pub spec fn is_record(thrown: [Flight], pattern: Pattern, routine: [Throw?], turns: Int) -> Bool {
+  (every flight in thrown {
+    turn = flight.thrown_turn()
+    0 <= turn < turns
+      and rulebook.catches(flight.club, pattern, routine, turn)
+      and flight.course() == rulebook.course_after(flight.club, pattern, routine, turn + 1)
+  })
+    and (every turn in 0..turns, club: Club {
+      if rulebook.catches(club, pattern, routine, turn) {
+        any flight in thrown { flight.club == club and flight.thrown_turn() == turn }
+      }
+    })
+    and every i in 0..thrown.size, j in 0..i { thrown[j].thrown_turn() < thrown[i].thrown_turn() }
+}
+
 // A routine has one entry for each turn, which is none for a blank.
 pub fn rehearse(goal: Goal, routine: [Throw?]) -> Rehearsal {
   require routine.size % 2 == 0
@@ -28,6 +44,9 @@ pub fn rehearse(goal: Goal, routine: [Throw?]) -> Rehearsal {
   // No club appears or vanishes, and each is where the throws so far have sent it.
   claim result.air.flights.size == goal.pattern.ann + goal.pattern.ben
   claim result.air.follows(goal.pattern, routine)
+
+  // The chart is drawn from `thrown`, so no flight may be missing from it or made up.
+  claim is_record(result.thrown, goal.pattern, routine, result.air.turn)
 
   // It gets past legal throws only, and stops early only at a blank or a real fault.
   claim every turn in 0..result.air.turn { rulebook.is_legal(goal.pattern, routine, turn) }
@@ -42,6 +61,7 @@ pub fn rehearse(goal: Goal, routine: [Throw?]) -> Rehearsal {
   for turn, entry in routine {
     invariant air.turn == turn and air.flights.size == goal.pattern.ann + goal.pattern.ben
     invariant air.follows(goal.pattern, routine)
+    invariant is_record(thrown, goal.pattern, routine, turn)
 
     // An illegal throw ends the loop, so every turn so far was legal.
     invariant every done in 0..turn { rulebook.is_legal(goal.pattern, routine, done) }

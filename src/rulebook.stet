@@ -13,6 +13,10 @@ pub spec fn juggler_of(turn: Int) -> Juggler {
   if turn % 2 == 0 { :ann } else { :ben }
 }
 
+pub spec fn turn_of(juggler: Juggler, beat: Int) -> Int {
+  if juggler is :ann { 2 * beat - 2 } else { 2 * beat - 1 }
+}
+
 spec fn other(juggler: Juggler) -> Juggler {
   if juggler is :ann { :ben } else { :ann }
 }
