@@ -35,6 +35,42 @@ pub spec fn is_record(thrown: [Flight], pattern: Pattern, routine: [Throw?], tur
     and every i in 0..thrown.size, j in 0..i { thrown[j].thrown_turn() < thrown[i].thrown_turn() }
 }
 
+// Whether the rulebook finds this fault on this turn.
+pub spec fn is_real(fault: Fault, pattern: Pattern, routine: [Throw?], turn: Int) -> Bool {
+  routine.get(turn) is some(some(throw))
+    and not rulebook.is_legal(pattern, routine, turn)
+    and match fault {
+      :collision(a, b) => a != b
+        and rulebook.catches(a, pattern, routine, turn)
+        and rulebook.catches(b, pattern, routine, turn)
+      :empty_hand => throw is not :rest
+        and every club: Club { not rulebook.catches(club, pattern, routine, turn) }
+      :nothing_to_steal => throw is :steal(_)
+        and every club: Club { not rulebook.steals(club, pattern, routine, turn) }
+      :dropped(club) => throw is :rest and rulebook.catches(club, pattern, routine, turn)
+    }
+}
+
+pub spec fn is_first_off_pattern(hand: Hand, pattern: Pattern, routine: [Throw?]) -> Bool {
+  rulebook.ends_off_pattern(pattern, routine, hand.juggler, hand.beat)
+    and every juggler: Juggler, beat: Int {
+      if rulebook.ends_off_pattern(pattern, routine, juggler, beat) {
+        rulebook.turn_of(hand.juggler, hand.beat) <= rulebook.turn_of(juggler, beat)
+      }
+    }
+}
+
+// A club is only blamed once both jugglers are steady.
+pub spec fn is_first_unswapped(club: Club, goal: Goal, routine: [Throw?]) -> Bool {
+  rulebook.ends_steady(goal.pattern, routine, :ann)
+    and rulebook.ends_steady(goal.pattern, routine, :ben)
+    and not rulebook.changes_owners(club, goal.pattern, routine)
+    and goal.named.find(club) is some(at)
+    and every earlier in 0..at {
+      rulebook.changes_owners(goal.named[earlier], goal.pattern, routine)
+    }
+}
+
 // A routine has one entry for each turn, which is none for a blank.
 pub fn rehearse(goal: Goal, routine: [Throw?]) -> Rehearsal {
   require routine.size % 2 == 0
@@ -57,6 +93,14 @@ pub fn rehearse(goal: Goal, routine: [Throw?]) -> Rehearsal {
     :unsteady(_) | :not_swapped(_) | :won => result.air.turn == routine.size
   }
 
+  // Whatever is blamed is really at fault, and nothing is at fault before it.
+  claim if result.verdict is :fault(fault) {
+    is_real(fault, goal.pattern, routine, result.air.turn)
+  }
+
+  claim if result.verdict is :unsteady(hand) { is_first_off_pattern(hand, goal.pattern, routine) }
+  claim if result.verdict is :not_swapped(club) { is_first_unswapped(club, goal, routine) }
+
   var air = Air.new(goal.pattern), thrown = List<Flight>()
   for turn, entry in routine {
     invariant air.turn == turn and air.flights.size == goal.pattern.ann + goal.pattern.ben
@@ -69,6 +113,7 @@ pub fn rehearse(goal: Goal, routine: [Throw?]) -> Rehearsal {
     throw = entry else return Rehearsal { verdict: :waiting, air, thrown }
     proof allowed_means_legal(air, goal.pattern, routine, throw)
     started = air.play(throw) catch fault {
+      proof shown_means_real(air, goal.pattern, routine, throw, fault)
       return Rehearsal { verdict: :fault(fault), air, thrown }
     }
 
@@ -80,6 +125,7 @@ pub fn rehearse(goal: Goal, routine: [Throw?]) -> Rehearsal {
   // The ending is judged for both jugglers.
   proof steady_agrees(air, goal.pattern, routine, :ben)
   proof owners_agree(air, goal.pattern, routine)
+  proof off_pattern_agrees(air, goal.pattern, routine)
   Rehearsal { verdict: judge_ending(goal, air), air, thrown }
 }
 
@@ -90,6 +136,14 @@ pub fn judge_ending(goal: Goal, air: Air) -> Verdict {
     == (is_steady(goal.pattern, air, :ann)
       and is_steady(goal.pattern, air, :ben)
       and every club in goal.named { is_swapped(club, air) })
+  claim if result is :unsteady(hand) { is_first_off(hand, goal.pattern, air) }
+  claim if result is :not_swapped(club) {
+    is_steady(goal.pattern, air, :ann)
+      and is_steady(goal.pattern, air, :ben)
+      and not is_swapped(club, air)
+      and goal.named.find(club) is some(at)
+      and every earlier in 0..at { is_swapped(goal.named[earlier], air) }
+  }
 
   if first_unsteady_hand(goal.pattern, air) is some(hand) { return :unsteady(hand) }
   if goal.named.first_where(club => not has_changed_owners(club, air)) is some(club) {
@@ -101,6 +155,7 @@ pub fn judge_ending(goal: Goal, air: Air) -> Verdict {
 
 fn first_unsteady_hand(pattern: Pattern, air: Air) -> Hand? {
   claim (result is none) == (is_steady(pattern, air, :ann) and is_steady(pattern, air, :ben))
+  claim if result is some(hand) { is_first_off(hand, pattern, air) }
 
   for ahead in 0..max(pattern.ann, pattern.ben) {
     for juggler in Juggler.all {
@@ -120,6 +175,19 @@ spec fn is_steady(pattern: Pattern, air: Air, juggler: Juggler) -> Bool {
   next = rulebook.beat_of(air.turn)
   every beat in next..next + rulebook.club_count(pattern, juggler) {
     air.has_one_due(juggler, beat)
+  }
+}
+
+spec fn is_off(pattern: Pattern, air: Air, juggler: Juggler, beat: Int) -> Bool {
+  next = rulebook.beat_of(air.turn)
+  next <= beat < next + rulebook.club_count(pattern, juggler) and not air.has_one_due(juggler, beat)
+}
+
+spec fn is_first_off(hand: Hand, pattern: Pattern, air: Air) -> Bool {
+  is_off(pattern, air, hand.juggler, hand.beat) and every juggler: Juggler, beat: Int {
+    if is_off(pattern, air, juggler, beat) {
+      rulebook.turn_of(hand.juggler, hand.beat) <= rulebook.turn_of(juggler, beat)
+    }
   }
 }
 

@@ -1,4 +1,6 @@
 import random
+import ./levels
+import ./plays
 import ./throws
 
 fn rehearsed(
@@ -34,6 +36,13 @@ test "a swap doesn't win unless both jugglers are steady" {
 test "each juggler is steady with their own number of clubs" {
   expect rehearsed("2p 4p", ann: 4, ben: 2).verdict == :won
   expect rehearsed("4p 2p", ann: 4, ben: 2).verdict == :unsteady(Hand { juggler: :ann, beat: 3 })
+}
+
+test "if several hands or clubs are at fault, the first is blamed" {
+  expect rehearsed("4 4").verdict == :unsteady(Hand { juggler: :ann, beat: 4 })
+  expect rehearsed("4 1").verdict == :unsteady(Hand { juggler: :ben, beat: 2 })
+  expect rehearsed("3 3", [:teal, :red]).verdict == :not_swapped(:teal)
+  expect rehearsed("3 4", [:red]).verdict == :unsteady(Hand { juggler: :ben, beat: 4 })
 }
 
 test "a rehearsal stops at the first blank or fault" {
@@ -177,5 +186,19 @@ test "jugglers are steady just when they can carry on with their plain throws" (
     routine = longer
     for _ in 0..10 { longer.extend(plain_beat) }
     expect (rehearse(goal, longer).verdict is :fault(_)) == (verdict is :unsteady(_))
+  }
+}
+
+// Only a juggler's own steady beats are judged. So in a new puzzle with uneven jugglers, a stray
+// club just after Ben's could collide before the hand that's blamed, and this test would say so.
+test "in every puzzle, the unsteady hand is where carrying on would first go wrong" {
+  for board in plays.boards_of(each(0..levels.all.size)) {
+    :unsteady(hand) = board.rehearse().verdict else continue
+    goal = board.puzzle.goal
+    plain_beat: List<Throw?> = [:own(goal.pattern.ann), :own(goal.pattern.ben)]
+    var longer = copy board.routine
+    for _ in 0..4 { longer.extend(plain_beat) }
+    carried_on = rehearse(goal, longer)
+    expect carried_on.verdict is :fault(_) and carried_on.air.hand() == hand
   }
 }

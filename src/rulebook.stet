@@ -138,6 +138,18 @@ pub spec fn ends_steady(pattern: Pattern, routine: [Throw?], juggler: Juggler) -
   }
 }
 
+// Whether the steady pattern needs one club in this hand, and it would get none or several.
+pub spec fn ends_off_pattern(
+  pattern: Pattern,
+  routine: [Throw?],
+  juggler: Juggler,
+  beat: Int,
+) -> Bool {
+  next = beat_of(routine.size)
+  next <= beat < next + club_count(pattern, juggler)
+    and not ends_with_one_due(pattern, routine, juggler, beat)
+}
+
 pub spec fn changes_owners(club: Club, pattern: Pattern, routine: [Throw?]) -> Bool {
   is_in_play(club, pattern)
     and course_after(club, pattern, routine, routine.size).catcher != club.first_owner

@@ -14,6 +14,22 @@ proof fn allowed_means_legal(air: Air, pattern: Pattern, routine: [Throw?], thro
   }
 }
 
+proof fn shown_means_real(
+  air: Air,
+  pattern: Pattern,
+  routine: [Throw?],
+  throw: Throw,
+  fault: Fault,
+) {
+  require air.follows(pattern, routine), routine.get(air.turn) == some(some(throw))
+  require air.shows(fault, throw)
+  claim is_real(fault, pattern, routine, air.turn)
+
+  prove every club: Club {
+    air.catches_club(club, throw) == rulebook.catches(club, pattern, routine, air.turn)
+  }
+}
+
 proof fn one_due_agrees(
   air: Air,
   pattern: Pattern,
@@ -37,6 +53,16 @@ proof fn steady_agrees(air: Air, pattern: Pattern, routine: [Throw?], juggler: J
   next = rulebook.beat_of(air.turn)
   prove every beat in next..next + rulebook.club_count(pattern, juggler) {
     air.has_one_due(juggler, beat) == rulebook.ends_with_one_due(pattern, routine, juggler, beat)
+  } by {
+    one_due_agrees(air, pattern, routine, juggler, beat)
+  }
+}
+
+proof fn off_pattern_agrees(air: Air, pattern: Pattern, routine: [Throw?]) {
+  require air.follows(pattern, routine), air.turn == routine.size
+  claim every juggler: Juggler, beat: Int {
+    is_off(pattern, air, juggler, beat)
+      == rulebook.ends_off_pattern(pattern, routine, juggler, beat)
   } by {
     one_due_agrees(air, pattern, routine, juggler, beat)
   }
