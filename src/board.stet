@@ -1,6 +1,7 @@
 // A puzzle's table of beats, as the player fills it in.
 import ./jugglers { Hand }
 import ./rehearsal { Goal, Rehearsal }
+import ./rulebook
 import ./throws { Throw }
 
 // `given` has an entry for each turn, which is none for a blank. `supply` is what may fill them.
@@ -81,4 +82,12 @@ pub fn Board.set(edit self, hand: Hand, entry: Throw?) {
   @routine[turn] = entry
 }
 
-pub fn Board.rehearse(self) -> Rehearsal { rehearsal.rehearse(@puzzle.goal, @routine) }
+pub spec fn Board.wins(self) -> Bool {
+  rulebook.wins(@puzzle.goal.pattern, @puzzle.goal.named, @routine)
+}
+
+pub fn Board.rehearse(self) -> Rehearsal {
+  claim (result.verdict is :won) == @wins()
+
+  rehearsal.rehearse(@puzzle.goal, @routine)
+}

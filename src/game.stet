@@ -1,6 +1,6 @@
 // One sitting: takes each of the player's commands, and returns the lines to print.
 import colors { ColorSupport }
-import ./board { Board }
+import ./board { Board, Puzzle }
 import ./chart
 import ./commands { Command }
 import ./commentary
@@ -39,20 +39,40 @@ const help = """
     quit       leave
   """
 
+const bow = "That's every puzzle. Ann and Ben take a bow, with each other's clubs."
+
 type TooManyThrows { blanks: Int }
 
 // The player's work on one level, which is kept while they try others.
-type Attempt { board: Board, earlier: List<Board> = [], was_solved: Bool = false }
+type Attempt { board: Board, earlier: List<Board> = [], was_solved: Bool }
+  claim every board in @earlier { board.puzzle == @board.puzzle }
+  claim @was_solved or (not @board.wins() and every board in @earlier { not board.wins() })
+
+fn Attempt.new(puzzle: Puzzle) -> Attempt {
+  board = Board.new(puzzle)
+  Attempt { was_solved: board.rehearse().verdict is :won, board }
+}
 
 pub type Game { attempts: List<Attempt>, level: Size, palette: ColorSupport }
   where level < attempts.size
+  // Each board is its own level's, so it keeps that level's goal, throws and supply.
+  claim @attempts.size == levels.all.size
+    and every level, attempt in @attempts { attempt.board.puzzle == levels.all[level].puzzle }
+
+  // A puzzle is marked as solved just when its board wins, and then stays marked.
+  claim every method {
+    every level, attempt in @attempts {
+      attempt.was_solved == (old @attempts[level].was_solved or attempt.board.wins())
+    }
+  }
 
 pub fn Game.new(palette: ColorSupport) -> Game {
-  Game {
-    attempts: levels.all.map(level => Attempt { board: Board.new(level.puzzle) }),
-    level: 0,
-    palette,
+  claim every attempt in result.attempts {
+    attempt.board.routine == attempt.board.puzzle.given
+      and attempt.was_solved == attempt.board.wins()
   }
+
+  Game { attempts: levels.all.map(level => Attempt.new(level.puzzle)), level: 0, palette }
 }
 
 fn Game.board(self) -> read Board { @attempts[@level].board }
@@ -68,6 +88,8 @@ pub fn Game.respond(edit self, command: Command) -> List<Text> {
 }
 
 fn Game.run(edit self, command: Command) -> List<Text> {
+  claim if fails { identical(self, old self) }
+
   match command {
     :fill(throws) => @change_to(filled(@board(), throws))
     :set(hand, entry) => @change_to(with_entry(@board(), hand, entry))
@@ -84,6 +106,8 @@ fn Game.run(edit self, command: Command) -> List<Text> {
 }
 
 fn Game.change_to(edit self, take changed: Board) -> List<Text> {
+  proved require changed.puzzle == @board().puzzle
+
   edit attempt = @attempts[@level]
   if changed.rehearse().verdict is :won { attempt.was_solved = true }
   if changed.routine != attempt.board.routine {
@@ -109,6 +133,11 @@ fn Game.open(edit self, number: Int) -> List<Text> {
 }
 
 fn Game.list(self) -> List<Text> {
+  claim result.size == @attempts.size and every level, attempt in @attempts {
+    title = levels.all[level].title
+    result[level].ends_with(if attempt.was_solved { "{title} (solved)" } else { title })
+  }
+
   List.filled_by(@attempts.size, level => {
     cursor = if level == @level { ">" } else { " " }
     solved = if @attempts[level].was_solved { " (solved)" } else { "" }
@@ -117,6 +146,10 @@ fn Game.list(self) -> List<Text> {
 }
 
 pub fn Game.screen(self) -> List<Text> {
+  claim result.size >= 2 and result[result.size - 2].starts_with("Solved!") == @board().wins()
+  claim (result[result.size - 1] == bow)
+    == (@board().wins() and every attempt in @attempts { attempt.was_solved })
+
   level = levels.all[@level]
   goal = @board().puzzle.goal
   rehearsal = @board().rehearse()
@@ -138,7 +171,7 @@ pub fn Game.screen(self) -> List<Text> {
 
 fn Game.onward_line(self) -> Text {
   if @attempts.all(attempt => attempt.was_solved) {
-    "That's every puzzle. Ann and Ben take a bow, with each other's clubs."
+    bow
   } else if @level + 1 < @attempts.size {
     "Type next for the next puzzle."
   } else {
