@@ -88,6 +88,7 @@ pub spec fn Board.wins(self) -> Bool {
 
 pub fn Board.rehearse(self) -> Rehearsal {
   claim (result.verdict is :won) == @wins()
+  claim result.is_of(@puzzle.goal.pattern, @routine)
 
   rehearsal.rehearse(@puzzle.goal, @routine)
 }

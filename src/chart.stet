@@ -5,13 +5,31 @@ import ./board { Board }
 import ./jugglers { Club, Hand, Juggler }
 import ./paint { paint }
 import ./rehearsal { Rehearsal }
+import ./rulebook
 
 const label_width = 12
 const beat_width = 5  // A cell has four characters, and then a gap.
 
-data Chart { board: read Board, rehearsal: read Rehearsal, last_beat: Int, palette: ColorSupport }
+type Chart { board: read Board, rehearsal: read Rehearsal, last_beat: Int, palette: ColorSupport }
+  claim @rehearsal.is_of(@board.puzzle.goal.pattern, @board.routine)
+
+// Whether the rulebook has this hand catch this club or, past where the rehearsal stopped, has the
+// club due in it.
+spec fn Chart.reaches(self, club: Club, hand: Hand) -> Bool {
+  pattern = @board.puzzle.goal.pattern
+  turn = rulebook.turn_of(hand.juggler, hand.beat)
+  stop = @rehearsal.air.turn
+  if turn < stop or (turn == stop and @rehearsal.verdict is :fault(_)) {
+    return rulebook.catches(club, pattern, @board.routine, turn)
+  }
+
+  rulebook.is_in_play(club, pattern)
+    and rulebook.lands(rulebook.course_after(club, pattern, @board.routine, stop), turn)
+}
 
 pub fn draw(board: Board, rehearsal: Rehearsal, palette: ColorSupport) -> List<Text> {
+  proved require rehearsal.is_of(board.puzzle.goal.pattern, board.routine)
+
   chart = Chart { board, rehearsal, last_beat: last_beat(board, rehearsal), palette }
   chart.table() + [""] + rehearsal.air.flights.map(flight => chart.lane(flight.club))
 }
@@ -62,6 +80,19 @@ fn Chart.hand_in_trouble(self) -> Hand? {
 
 // What the hand caught, or if the rehearsal didn't get past it, what's due there so far.
 fn Chart.catch_cell(self, hand: Hand) -> Text {
+  proved require hand.beat >= 1
+
+  claim if every club: Club { not @reaches(club, hand) } { result == " ." }
+  claim every club: Club {
+    if @reaches(club, hand) {
+      is_alone = every other: Club {
+        if @reaches(other, hand) { other == club }
+      }
+
+      if is_alone { result == @club_cell(club) } else { result == "BANG" }
+    }
+  }
+
   if @rehearsal.thrown.first_where(flight => flight.from == hand) is some(flight) {
     return @club_cell(flight.club)
   }
@@ -111,6 +142,14 @@ fn Chart.last_catcher(self, flight: Flight) -> Hand {
 }
 
 fn Chart.is_in_fault(self, club: Club) -> Bool {
+  // No club is marked unless it reaches the hand at fault, and every club that's blamed is marked.
+  claim if result {
+    @rehearsal.verdict is :fault(_) and @reaches(club, @rehearsal.air.hand())
+  }
+
+  claim if @rehearsal.verdict is :fault(:dropped(blamed)) { result == (club == blamed) }
+  claim if @rehearsal.verdict is :fault(:collision(a, b)) { result == (club == a or club == b) }
+
   :fault(fault) = @rehearsal.verdict else return false
   match fault {
     :collision(first, second) => club == first or club == second

@@ -71,6 +71,14 @@ pub spec fn is_first_unswapped(club: Club, goal: Goal, routine: [Throw?]) -> Boo
     }
 }
 
+// What a chart may rely on, to show where this routine's clubs went.
+pub spec fn Rehearsal.is_of(self, pattern: Pattern, routine: [Throw?]) -> Bool {
+  @air.follows(pattern, routine)
+    and is_record(@thrown, pattern, routine, @air.turn)
+    and (every turn in 0..@air.turn { rulebook.is_legal(pattern, routine, turn) })
+    and if @verdict is :fault(fault) { is_real(fault, pattern, routine, @air.turn) }
+}
+
 // A routine has one entry for each turn, which is none for a blank.
 pub fn rehearse(goal: Goal, routine: [Throw?]) -> Rehearsal {
   require routine.size % 2 == 0
