@@ -56,6 +56,10 @@ pub fn Air.hand(self) -> Hand { Hand.of_turn(@turn) }
 
 pub fn Air.due_in(self, hand: Hand) -> List<Club> {
   claim (result.size == 1) == @has_one_due(hand.juggler, hand.beat)
+  claim (result.size > 1) == @has_several_due(hand.juggler, hand.beat)
+  claim every club: Club {
+    result.has(club) == any flight in @flights { flight.club == club and flight.to == hand }
+  }
 
   @flights.filter(flight => flight.to == hand).map(flight => flight.club)
 }
@@ -69,6 +73,24 @@ pub spec fn Air.has_one_due(self, catcher: Juggler, beat: Int) -> Bool {
     and every i in 0..@flights.size, j in 0..@flights.size {
       if @is_due(i, catcher, beat) and @is_due(j, catcher, beat) { i == j }
     }
+}
+
+pub spec fn Air.has_several_due(self, catcher: Juggler, beat: Int) -> Bool {
+  any i in 0..@flights.size, j in 0..i { @is_due(i, catcher, beat) and @is_due(j, catcher, beat) }
+}
+
+// The first hand that has more than one club due in it.
+pub fn Air.first_crowded_hand(self) -> Hand? {
+  claim if result is some(first) { @has_several_due(first.juggler, first.beat) }
+  claim every juggler: Juggler, beat: Int {
+    if @has_several_due(juggler, beat) {
+      result is some(first)
+        and rulebook.turn_of(first.juggler, first.beat) <= rulebook.turn_of(juggler, beat)
+    }
+  }
+
+  crowded = @flights.map(flight => flight.to).filter(to => @due_in(to).size > 1)
+  crowded.min_by(to => to.turn())
 }
 
 // Both jugglers act at once, so a club that's thrown on this very beat isn't yet there to steal.

@@ -19,6 +19,12 @@ pub fn goal_lines(goal: Goal) -> List<Text> {
 }
 
 pub fn verdict_lines(goal: Goal, rehearsal: Rehearsal) -> List<Text> {
+  claim result.size >= 1
+  claim every line in result { line.starts_with("Solved!") == (rehearsal.verdict is :won) }
+  claim if rehearsal.verdict is :waiting {
+    every line in result { is_waiting_line(line) }
+  }
+
   match rehearsal.verdict {
     :waiting => waiting_lines(rehearsal.air)
     :fault(fault) => [fault_line(fault, rehearsal.air.hand())]
@@ -30,7 +36,17 @@ pub fn verdict_lines(goal: Goal, rehearsal: Rehearsal) -> List<Text> {
   }
 }
 
+pub spec fn is_waiting_line(line: Str) -> Bool {
+  line.starts_with("Next blank") or line.starts_with("Look out")
+}
+
 fn waiting_lines(air: Air) -> List<Text> {
+  claim every line in result { is_waiting_line(line) }
+  claim match air.first_crowded_hand() {
+    some(first) => result.size == 2 and result[1] == warning_line(air, first)
+    none => result.size == 1
+  }
+
   hand = air.hand()
   due = air.due_in(hand)
   holding = if due.is_empty() { "is empty" } else { "catches {listed(due)}" }
@@ -39,14 +55,12 @@ fn waiting_lines(air: Air) -> List<Text> {
   ]
 
   // A rehearsal that stops at a blank hasn't yet reached the collisions that are on their way.
-  crowded = air.flights.map(flight => flight.to).filter(to => air.due_in(to).size > 1)
-  if crowded.min_by(to => to.turn()) is some(first) {
-    lines.push(
-      "Look out: {listed(air.due_in(first))} are due in {named(first)} on beat {first.beat}."
-    )
-  }
-
+  if air.first_crowded_hand() is some(first) { lines.push(warning_line(air, first)) }
   lines
+}
+
+fn warning_line(air: Air, hand: Hand) -> Text {
+  "Look out: {listed(air.due_in(hand))} are due in {named(hand)} on beat {hand.beat}."
 }
 
 fn fault_line(fault: Fault, hand: Hand) -> Text {
@@ -92,6 +106,8 @@ pub fn hint_line(hint: Hint) -> Text {
 }
 
 pub fn tray_line(board: Board) -> Text {
+  claim result.starts_with("Tray: ")
+
   words = board.tray().map(throw => throw.notation())
   if words.is_empty() { "Tray: empty" } else { "Tray: {words.join("  ")}" }
 }

@@ -31,3 +31,16 @@ test "the goal says who gets which clubs" {
     "      Ann ends steady with 4 clubs, and Ben with 2.",
   ]
 }
+
+test "of several collisions ahead, the warning is of the first" {
+  expect said("4p 4p 3p 1 _ _").ends_with("lime and teal are due in Ben's right hand on beat 3.")
+  expect said("2 2 _ _").ends_with("red and pink are due in Ann's right hand on beat 3.")
+  expect said("2 1 _ _").ends_with("blue and lime are due in Ben's left hand on beat 2.")
+  expect said("2 2p _ _").ends_with("red, pink and blue are due in Ann's right hand on beat 3.")
+}
+
+test "a steal can head off a collision with a club that was thrown on the same beat" {
+  expect said("3 4 3 4 3 4 1 _").contains("red and gold are due in Ann's right hand on beat 5.")
+  expect said("3 4 3 4 3 4 1 4s _ _")
+    .starts_with("Next blank, a5: on beat 5, Ann's right hand catches red.")
+}
