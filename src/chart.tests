@@ -1,5 +1,10 @@
+import random
+import ./board { Puzzle }
+import ./jugglers { Pattern }
 import ./levels
-import ./throws
+import ./plays
+import ./rehearsal { Goal }
+import ./throws { Throw }
 
 // Draws a level with these throws in its first blanks.
 fn drawn(level: Int, words: Str) -> Text {
@@ -74,4 +79,167 @@ test "an unsteady ending is marked after the bar" {
     Ben catches blue lime teal blue|lime teal red   .
         throws   3    3   [3 ] [4p]|
     """
+}
+
+test "a drop is marked on the club that's dropped, and no other" {
+  expect drawn(9, "0").lines()[8..].join("\n") == """
+    red  to Ben _A!
+    gold        ''--._A
+    pink        '''''''--._A
+    rust to Ben -'''''''''''--._A
+    blue to Ann _B
+    lime        ---.._B
+    teal        --------.._B
+    """
+}
+
+// The tests below read a picture as a player would, and compare it with the rehearsal, which is
+// proved. They find their own way around it, and call none of the chart's helpers.
+
+// A beat's four characters in a row of the table.
+fn cell(row: Str, beat: Int) -> Text {
+  start = 7 + 5 * beat
+  row.pad_end(start + 4)[start..start + 4].trim()
+}
+
+fn expected_catch(rehearsal: Rehearsal, hand: Hand) -> Text {
+  var clubs = rehearsal.thrown.filter(flight => flight.from == hand).map(flight => flight.club)
+  for flight in rehearsal.air.flights {
+    is_snatched = hand == rehearsal.air.hand() and blamed(rehearsal).has(flight.club)
+    if flight.to == hand or is_snatched { clubs.push(flight.club) }
+  }
+
+  if clubs.size > 1 { "BANG" } else { clubs.first()?.name else "." }
+}
+
+fn expected_throw(board: Board, turn: Int) -> Text {
+  entry = board.routine.get(turn) else return ""
+  throw = entry else return if board.routine[..turn].has(none) { "[]" } else { "[??]" }
+  if board.puzzle.given[turn] is none { "[{throw.notation()}]" } else { throw.notation() }
+}
+
+fn blamed(rehearsal: Rehearsal) -> List<Club> {
+  match rehearsal.verdict {
+    :fault(:collision(first, second)) => [first, second]
+    :fault(:dropped(club)) => [club]
+    else => []
+  }
+}
+
+fn expect_true_table(board: Board, rehearsal: Rehearsal, table: [Text]) {
+  rows = table.filter(row => not row.ends_with("^^^^"))
+  expect rows.size == 6 and rows.all(row => row.find('|') == 11 + 5 * (board.routine.size / 2))
+
+  last = rows[0].replace("|", " ").words().count() - 1
+  expect rehearsal.air.flights.all(flight => flight.to.beat <= last)
+  for beat in 1..=last {
+    expect cell(rows[0], beat) == "{beat}"
+    expect cell(rows[1], beat) == if beat % 2 == 1 { "R" } else { "L" }
+    for who, juggler in Juggler.all {
+      expect cell(rows[2 + 2 * who], beat) == expected_catch(rehearsal, Hand { juggler, beat })
+      expect cell(rows[3 + 2 * who], beat).replace(" ", "")
+        == expected_throw(board, 2 * (beat - 1) + who)
+    }
+  }
+
+  var underlined = List<Hand>()
+  for at, row in table {
+    for beat in 1..=last {
+      juggler = if table[max(at - 2, 0)].starts_with("Ann") { Juggler.ann } else { :ben }
+      if cell(row, beat) == "^^^^" { underlined.push(Hand { juggler, beat }) }
+    }
+  }
+
+  match rehearsal.verdict {
+    :fault(_) => expect underlined == [rehearsal.air.hand()]
+    :unsteady(hand) => expect underlined == [hand]
+    else => expect underlined == []
+  }
+}
+
+// Lists a lane's catches with their beats, as in "A1 B4* B7!".
+fn read_lane(lane: Str) -> Text {
+  var catches = ""
+  for column in 12..lane.size {
+    mark = lane[column..column + 1]
+    match mark {
+      "A" | "B" => {
+        expect column % 5 == 3
+        catches.add(" {mark}{(column - 8) / 5}")
+      }
+      "*" | "!" => catches.add(mark)
+      else => expect "_.-'".contains(mark)
+    }
+  }
+
+  catches
+}
+
+fn catch_word(hand: Hand, is_stolen: Bool) -> Text {
+  " {if hand.juggler is :ann { "A" } else { "B" }}{hand.beat}{if is_stolen { "*" } else { "" }}"
+}
+
+fn expected_lane(board: Board, rehearsal: Rehearsal, last: Flight) -> Text {
+  var catches = ""
+  for flight in rehearsal.thrown.filter(flight => flight.club == last.club) {
+    catches.add(catch_word(flight.from, board.routine[flight.from.turn()] is some(:steal(_))))
+  }
+
+  if not blamed(rehearsal).has(last.club) { return catches + catch_word(last.to, false) }
+  hand = rehearsal.air.hand()
+  catches + catch_word(hand, hand.juggler != last.to.juggler) + "!"
+}
+
+fn expect_true_picture(board: Board) {
+  rehearsal = board.rehearse()
+  picture = draw(board, rehearsal, :plain)
+  gap = picture.find("") else panic("a blank line follows the table")
+  expect_true_table(board, rehearsal, picture[..gap])
+
+  lanes = picture[gap + 1..]
+  expect lanes.size == rehearsal.air.flights.size
+  for at, flight in rehearsal.air.flights {
+    club = flight.club
+    errand = if club.first_owner is :ann { " to Ben" } else { " to Ann" }
+    label = club.name.pad_end(4) + if board.puzzle.goal.named.has(club) { errand } else { "" }
+    expect lanes[at].starts_with(label.pad_end(12))
+    expect read_lane(lanes[at]) == expected_lane(board, rehearsal, flight)
+  }
+}
+
+test "every rehearsal of every puzzle is drawn truly" {
+  for board in plays.boards_of(each(0..levels.all.size)) { expect_true_picture(board) }
+}
+
+// The puzzles have no long tables, no high throws and only some of the patterns.
+test "any long routine is drawn truly" (pattern: Pattern, named: Club, seed: u32) {
+  goal = Goal { pattern, named: [named] }
+  var rng = random.new(seed), routine = List<Throw?>()
+  for _ in 0..100 {
+    height = rng.between(1, 9)
+    options: List<Throw> = [:rest, :own(height), :pass(height), :steal(height)]
+    longer = routine + [rng.choice(options)]
+    given = longer + List.filled(longer.size % 2, none)
+    board = Board.new(Puzzle { goal, given, supply: [] })
+    expect_true_picture(board)
+    if board.rehearse().verdict is not :fault(_) { routine = longer }
+  }
+}
+
+test "each club keeps a color of its own, and color changes nothing else" {
+  palette = each(ColorSupport.ansi16, :ansi256, :true_color)
+  expect Set.of(Club.all.map(club => paint("", club, palette))).size == Club.all.size
+
+  board = plays.boards_of(10).max_by(board => board.rehearse().thrown.size) else panic("no board")
+  plain = draw(board, board.rehearse(), :plain)
+  for at, line in draw(board, board.rehearse(), palette) {
+    var bare = line
+    for club in Club.all {
+      (start, _) = paint("|", club, palette).cut('|')
+      expect line.count(start + club.name) == plain[at].count(club.name)
+      bare = bare.replace(start, "")
+    }
+
+    expect bare.replace("\u{1b}[0m", "").trim_end() == plain[at]
+  }
 }
