@@ -25,7 +25,22 @@ pub type Board { pub readonly puzzle: Puzzle, pub readonly routine: List<Throw?>
       <= @puzzle.supply.count(each => each == throw)
   }
 
-spec fn uses(routine: [Throw?], throw: Throw) -> Int { routine.count(entry => entry == throw) }
+pub spec fn uses(routine: [Throw?], throw: Throw) -> Int { routine.count(entry => entry == throw) }
+
+// Whether `fuller` is `routine`, with any number of its blanks filled.
+pub spec fn fills(fuller: [Throw?], routine: [Throw?]) -> Bool {
+  fuller.size == routine.size
+    and every turn, entry in routine { entry is none or entry == fuller[turn] }
+}
+
+pub proof fn filling_adds_uses(routine: [Throw?], fuller: [Throw?]) {
+  require fills(fuller, routine)
+  claim every throw: Throw { uses(routine, throw) <= uses(fuller, throw) }
+
+  if routine.size > 0 {
+    filling_adds_uses(routine[..routine.size - 1], fuller[..routine.size - 1])
+  }
+}
 
 pub fn Board.new(take puzzle: Puzzle) -> Board {
   claim result.puzzle == old puzzle and result.routine == old puzzle.given
@@ -46,15 +61,30 @@ pub fn Board.remaining(self, throw: Throw) -> Int {
 
 // The unused throws, in the supply's order.
 pub fn Board.tray(self) -> List<Throw> {
+  claim every throw: Throw { result.count(each => each == throw) == @remaining(throw) }
+
+  proof filling_adds_uses(@puzzle.given, @routine)
   var tray = List<Throw>()
-  for throw in @puzzle.supply {
+  for at, throw in @puzzle.supply {
+    invariant every kind: Throw {
+      tray.count(each => each == kind)
+        == min(@remaining(kind), @puzzle.supply[..at].count(each => each == kind))
+    }
+
     if tray.count(each => each == throw) < @remaining(throw) { tray.push(throw) }
   }
 
   tray
 }
 
-pub fn Board.first_blank(self) -> Hand? { @routine.find(none).map(turn => Hand.of_turn(turn)) }
+pub fn Board.first_blank(self) -> Hand? {
+  claim (result is none) == (not @routine.has(none))
+  claim if result is some(hand) {
+    @routine.find(none) == rulebook.turn_of(hand.juggler, hand.beat)
+  }
+
+  @routine.find(none).map(turn => Hand.of_turn(turn))
+}
 
 // Puts a throw in one of the puzzle's blanks, or empties it. What was there returns to the tray.
 pub fn Board.set(edit self, hand: Hand, entry: Throw?) {

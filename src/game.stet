@@ -66,6 +66,11 @@ pub type Game { attempts: List<Attempt>, level: Size, palette: ColorSupport }
     }
   }
 
+  // Only the open puzzle's throws and history ever change.
+  claim every method {
+    every level, attempt in @attempts { level == old @level or attempt == old @attempts[level] }
+  }
+
 pub fn Game.new(palette: ColorSupport) -> Game {
   claim every attempt in result.attempts {
     attempt.board.routine == attempt.board.puzzle.given

@@ -61,3 +61,104 @@ test "the jugglers bow when the last unsolved puzzle is won, and not before" {
   expect not typed(edit game, "undo").has(bow)
   expect solved_titles(edit game).size == levels.all.size
 }
+
+// The model of a sitting keeps, for each puzzle, a stack of what its blanks have held. It's given
+// lines as they're typed, and compared with what's printed.
+type Pick = Int where 0 <= it <= 8
+type Move = fill(Pick, Pick?) | put(Pick, Pick) | empty(Pick) | clear | undo | open(Pick)
+
+fn supply_word(puzzle: Puzzle, pick: Int) -> Text {
+  puzzle.supply[pick % puzzle.supply.size].notation()
+}
+
+fn blank_addresses(puzzle: Puzzle) -> List<Text> {
+  var addresses = List<Text>()
+  for turn, entry in puzzle.given {
+    if entry is none {
+      addresses.push("{if turn % 2 == 0 { "a" } else { "b" }}{turn / 2 + 1}")
+    }
+  }
+
+  addresses
+}
+
+// Returns the line to type, and what it asks the blanks to hold. That's none if they're too few.
+fn modeled(move: Move, puzzle: Puzzle, take held: List<Text>) -> (Text, List<Text>?) {
+  addresses = blank_addresses(puzzle)
+  match move {
+    :fill(first, second) => {
+      words = [some(first), second].filter_map(pick => pick).map(pick => supply_word(puzzle, pick))
+      for word in words {
+        at = held.find("") else return (words.join(" "), none)
+        held[at] = word
+      }
+
+      (words.join(" "), held)
+    }
+    :put(blank, pick) => {
+      held[blank % addresses.size] = supply_word(puzzle, pick)
+      ("{addresses[blank % addresses.size]} {supply_word(puzzle, pick)}", held)
+    }
+    :empty(blank) => {
+      held[blank % addresses.size] = ""
+      ("clear {addresses[blank % addresses.size]}", held)
+    }
+    :clear => ("clear", held.map(_ => ""))
+    :undo => ("undo", none)
+    :open(level) => ("puzzle {level + 1}", none)
+  }
+}
+
+// What's left of the supply, or none if it doesn't have all of these.
+fn left_over(puzzle: Puzzle, held: [Text]) -> List<Text>? {
+  var tray = puzzle.supply.map(throw => throw.notation())
+  for word in held {
+    if word != "" { _ = tray.remove(try tray.find(word)) }
+  }
+
+  tray
+}
+
+// Reads what's between the brackets of both rows of throws, in reading order.
+fn shown_in_blanks(screen: [Text]) -> List<Text> {
+  rows = screen.filter(line => line.starts_with("    throws"))
+  var shown = List<Text>()
+  for column in 0..80 {
+    for row in rows {
+      if row.get(column) == '[' {
+        shown.push(row[column + 1..column + 3].trim().replace("??", ""))
+      }
+    }
+  }
+
+  shown
+}
+
+test "the blanks and the tray agree with a plain model of a sitting" (moves: List<Move>) {
+  var game = Game.new(:plain), level = 0
+  var stacks: List<List<List<Text>>> =
+    levels.all.map(each => [blank_addresses(each.puzzle).map(_ => "")])
+  for move in moves {
+    if move is :open(other) { level = other }
+    puzzle = levels.all[level].puzzle
+    edit stack = stacks[level]
+    (line, wanted) = modeled(move, puzzle, stack[stack.size - 1])
+    if move is :undo and stack.size > 1 { _ = stack.pop() }
+    if wanted is some(held) and left_over(puzzle, held) is not none and stack.last() != held {
+      stack.push(held)
+    }
+
+    _ = typed(edit game, line)
+    screen = typed(edit game, "show")
+    expect shown_in_blanks(screen) == stack[stack.size - 1]
+
+    tray = left_over(puzzle, stack[stack.size - 1]) else panic("the model overdrew the tray")
+    listed =
+      screen.filter_map(row => row.strip_prefix("Tray: ")).join("").words().map(word => copy word)
+    if tray.is_empty() {
+      expect listed == ["empty"]
+    } else {
+      expect listed.sorted() == tray.sorted()
+    }
+  }
+}
