@@ -162,3 +162,20 @@ test "the blanks and the tray agree with a plain model of a sitting" (moves: Lis
     }
   }
 }
+
+test "typing just what the hints say wins every puzzle, from a wrong start" {
+  level = each(0..levels.all.size)
+  puzzle = levels.all[level].puzzle
+  addresses = blank_addresses(puzzle)
+  var game = Game.new(:plain)
+  _ = typed(edit game, "puzzle {level + 1}")
+  for at, address in addresses { _ = typed(edit game, "{address} {supply_word(puzzle, at)}") }
+
+  for _ in 0..2 * addresses.size {
+    (_, some(line)) = typed(edit game, "hint")[0].lower_ascii().cut_text("type ") else break
+    _ = typed(edit game, line)
+  }
+
+  expect typed(edit game, "hint") == ["This puzzle is solved already."]
+  expect solved_titles(edit game).size == 1
+}
