@@ -93,6 +93,10 @@ test "a drop is marked on the club that's dropped, and no other" {
     """
 }
 
+test "a high throw stays at the top of its arc" {
+  expect drawn(11, "4p").lines()[11] == "blue to Ann _B_.--''''''''''''''''--._B"
+}
+
 // The tests below read a picture as a player would, and compare it with the rehearsal, which is
 // proved. They find their own way around it, and call none of the chart's helpers.
 

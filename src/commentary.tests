@@ -1,4 +1,6 @@
 import ./jugglers { Pattern }
+import ./levels
+import ./plays
 import ./rehearsal
 import ./throws
 
@@ -43,4 +45,69 @@ test "a steal can head off a collision with a club that was thrown on the same b
   expect said("3 4 3 4 3 4 1 _").contains("red and gold are due in Ann's right hand on beat 5.")
   expect said("3 4 3 4 3 4 1 4s _ _")
     .starts_with("Next blank, a5: on beat 5, Ann's right hand catches red.")
+}
+
+fn place_words(hand: Hand) -> List<Text> {
+  who = if hand.juggler is :ann { "Ann" } else { "Ben" }
+  ["{hand.beat}", who, if hand.beat % 2 == 1 { "right" } else { "left" }]
+}
+
+fn due_words(air: Air, hand: Hand) -> List<Text> {
+  air.flights.filter(flight => flight.to == hand).map(flight => copy flight.club.name)
+}
+
+// The beats, jugglers, sides and clubs that a verdict's words have to name, in order.
+fn expected_facts(goal: Goal, rehearsal: Rehearsal) -> List<Text> {
+  air = rehearsal.air
+  next = air.hand()
+  match rehearsal.verdict {
+    :waiting => {
+      var facts = place_words(next) + due_words(air, next)
+      if air.first_crowded_hand() is some(hand) {
+        facts += due_words(air, hand) + place_words(hand)[1..] + ["{hand.beat}"]
+      }
+
+      facts
+    }
+    :fault(:collision(first, second)) => place_words(next) + ["{first.name}", "{second.name}"]
+    :fault(:empty_hand) => place_words(next)
+    :fault(:nothing_to_steal) =>
+      place_words(next) + [if next.juggler is :ann { "Ben" } else { "Ann" }, "{next.beat + 1}"]
+    :fault(:dropped(club)) => place_words(next) + ["{club.name}"]
+    :unsteady(hand) => {
+      clubs = if hand.juggler is :ann { goal.pattern.ann } else { goal.pattern.ben }
+      place_words(hand)
+        + due_words(air, hand)
+        + [place_words(hand)[1], "{next.beat}", "{next.beat + clubs - 1}"]
+    }
+    :not_swapped(club) => {
+      last = air.flights.first_where(flight => flight.club == club) else panic("it isn't in play")
+      ["{club.name}", place_words(last.to)[1]]
+    }
+    :won => []
+  }
+}
+
+fn stated_facts(lines: [Text]) -> List<Text> {
+  words = lines.join(" ").replace("'s", "").words().map(word => copy word.trim_chars(punctuation))
+  words.filter(
+    word => word is "Ann" | "Ben" | "left" | "right"
+      or word.to_int() is not none
+      or Club.from_name(word) is not none
+  )
+}
+
+const punctuation = ascii_set(",.:")
+
+test "every verdict of every puzzle names the right beats, hands and clubs" {
+  for board in plays.boards_of(each(0..levels.all.size)) {
+    lines = verdict_lines(board.puzzle.goal, board.rehearse())
+    expect stated_facts(lines) == expected_facts(board.puzzle.goal, board.rehearse())
+  }
+}
+
+test "a club of Ben's that doesn't cross is said to end with Ben" {
+  goal = Goal { ..steal_red, named: [:red, :lime] }
+  expect verdict_lines(goal, rehearsal.rehearse(goal, [:pass(3), :pass(3)]))
+    == ["Both are steady, but the lime club ends with Ben."]
 }

@@ -1,4 +1,5 @@
 import random
+import ./plays
 
 test "no command makes the game panic" (commands: List<Command>) {
   var game = Game.new(:plain)
@@ -178,4 +179,31 @@ test "typing just what the hints say wins every puzzle, from a wrong start" {
 
   expect typed(edit game, "hint") == ["This puzzle is solved already."]
   expect solved_titles(edit game).size == 1
+}
+
+test "the screen shows the open puzzle, and the rehearsal of its own board" {
+  level = each(0..levels.all.size)
+  shown = levels.all[level]
+  goal = shown.puzzle.goal
+  var game = Game.new(:plain)
+  _ = typed(edit game, "puzzle {level + 1}")
+  for board in plays.boards_of(level).first_items(60) {
+    var expected: List<Text> = ["", "Puzzle {level + 1} of 11: {shown.title}"]
+    expected += commentary.goal_lines(goal) + ["Tip:  {shown.tip}", ""]
+    expected += chart.draw(board, board.rehearse(), :plain) + ["", commentary.tray_line(board)]
+    expected += commentary.verdict_lines(goal, board.rehearse())
+    expect game.change_to(board).first_items(expected.size) == expected
+  }
+}
+
+test "a win offers the next puzzle, if there is one" {
+  level = each(0..levels.all.size)
+  var game = Game.new(:plain)
+  expect (solve(edit game, level).last() == "Type next for the next puzzle.") == (level < 10)
+}
+
+test "a line with too many throws is told how many blanks there are" {
+  var game = Game.new(:plain)
+  _ = typed(edit game, "puzzle 5")
+  expect typed(edit game, "1 3 3p 3s 4") == ["That's too many throws for 4 blanks."]
 }
