@@ -63,6 +63,7 @@ pub fn Board.remaining(self, throw: Throw) -> Int {
 pub fn Board.tray(self) -> List<Throw> {
   claim every throw: Throw { result.count(each => each == throw) == @remaining(throw) }
 
+  // No more can remain than the supply has, since filling a blank only ever uses a throw.
   proof filling_adds_uses(@puzzle.given, @routine)
   var tray = List<Throw>()
   for at, throw in @puzzle.supply {

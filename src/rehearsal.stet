@@ -133,7 +133,6 @@ pub fn rehearse(goal: Goal, routine: [Throw?]) -> Rehearsal {
   // The ending is judged for both jugglers.
   proof steady_agrees(air, goal.pattern, routine, :ben)
   proof owners_agree(air, goal.pattern, routine)
-  proof off_pattern_agrees(air, goal.pattern, routine)
   Rehearsal { verdict: judge_ending(goal, air), air, thrown }
 }
 

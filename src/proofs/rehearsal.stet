@@ -58,16 +58,6 @@ proof fn steady_agrees(air: Air, pattern: Pattern, routine: [Throw?], juggler: J
   }
 }
 
-proof fn off_pattern_agrees(air: Air, pattern: Pattern, routine: [Throw?]) {
-  require air.follows(pattern, routine), air.turn == routine.size
-  claim every juggler: Juggler, beat: Int {
-    is_off(pattern, air, juggler, beat)
-      == rulebook.ends_off_pattern(pattern, routine, juggler, beat)
-  } by {
-    one_due_agrees(air, pattern, routine, juggler, beat)
-  }
-}
-
 proof fn owners_agree(air: Air, pattern: Pattern, routine: [Throw?]) {
   require air.follows(pattern, routine), air.turn == routine.size
   claim every club: Club {
