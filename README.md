@@ -47,17 +47,32 @@ Type throws, such as `3p 3`, to fill the next blanks, or `a1 3p` to fill Ann's b
 
 These hold for every routine, with one to four clubs for each juggler. src/rulebook.stet states the rules apart from the code that applies them.
 
+**The juggling**
 - A rehearsal never gets past a hand that catches two clubs, throws one that it doesn't hold, rests as one lands or steals nothing.
 - No club appears, vanishes, is in two places or is left on the floor, and each is headed where the throws have sent it.
 - A rehearsal stops early only at the first blank or the first illegal throw, and the fault that it finds there is real.
 - A routine is judged a win if and only if every throw is legal, the named clubs have changed owners and both jugglers are steady.
-- The puzzle's own throws never change, and no throw is used more often than the puzzle supplies it. Any blank accepts any throw that isn't used up.
+- If a legal routine doesn't win, the hand that's blamed is the first in the steady beats that doesn't get exactly one club. If there's none, the club that's blamed is the first named one that hasn't changed owners.
+
+**What the player is shown**
+- The screen says "Solved!" if and only if the board wins. A puzzle is listed as "(solved)" if and only if its board has won at some time. The jugglers bow just when the board wins and every puzzle is solved.
+- The flights that the chart is drawn from are just those that the throws started, in order. A cell in a row of catches has the one club that reaches that hand, a dot if none does, or BANG if several do. A `!` is given to just the clubs that are blamed, and they do reach the hand at fault. Laying these out on the page is only tested.
+- At a blank, there's a warning if and only if several clubs are due in one hand, and it's about the first such hand.
+
+**The blanks and the hints**
+- Each level keeps its own puzzle. The puzzle's own throws never change, and no throw is used more often than the puzzle supplies it. Any blank accepts any throw that isn't used up, and the tray has just those.
+- A line whose throws are refused changes nothing, and no command changes a puzzle that isn't open.
+- The solver finds every winning way to fill a puzzle, and nothing else.
+- A hint gives a throw only if the board can still be won with it. It calls a throw wrong only if it's the player's own, the board can't be won as it stands, and a solution has another throw there. It says that a puzzle is solved, or has no solution, just when that's so.
+
+The proofs stop short of reading and printing, and don't show that a call ends without a panic. They take each club's first owner and first beat from the same table as the code does.
 
 ## What's only tested
 
-- Reading commands, undo, the drawing, the tray as it's listed, and the words that report a verdict.
-- Which hand or club is blamed when a legal routine doesn't win, and the warning of a collision ahead.
-- That steady jugglers can carry on with their plain throws, and unsteady ones can't.
-- That each puzzle has exactly one solution, and that following the hints wins it.
+- The layout of the chart, the letters and `*` in its flights, and the beats, hands and clubs that a verdict's words name. These are read back for every rehearsal that the eleven puzzles can show, and the chart for long random routines too.
+- Reading commands, which blank each typed throw goes in, undo, and the tray as it's printed. These are compared with a plain model of a sitting.
+- That each puzzle has exactly one solution, by running the solver, and that typing what the hints say wins it.
+- That steady jugglers can carry on with their plain throws, and unsteady ones can't. In the eleven puzzles, the hand that's blamed is where they'd first go wrong.
+- The shapes of the arcs, the colors, the rest of the screen and the other wording, by examples.
 
-Rehearsals are also compared with a separate model of the juggling. Indexes and arithmetic that aren't proved safe are checked at run time.
+Rehearsals are also compared with a separate model of the juggling, which has its own list of the clubs. Indexes and arithmetic that aren't proved safe are checked at run time.
