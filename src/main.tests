@@ -49,6 +49,15 @@ test "each refusal says why" with scenarios {
   })
 }
 
+test "a collision of three clubs names and marks all three" with scenarios {
+  with_game(() => {
+    shown = played("puzzle 8\n3 3p 2p 3 4\n")
+    expect shown.contains("Collision on beat 5: Ann's right hand catches gold, lime and teal.\n")
+    expect shown.lines().filter(line => line.ends_with("!")).map(line => line[..4])
+      == ["gold", "lime", "teal"]
+  })
+}
+
 test "a line with one bad throw places none" with scenarios {
   with_game(() => {
     expect last_line("3p 5\nshow\n").starts_with("Next blank, a1")
