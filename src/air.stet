@@ -128,14 +128,16 @@ pub spec fn Air.catches_club(self, club: Club, throw: Throw) -> Bool {
   any at, flight in @flights { flight.club == club and @catches(at, throw) }
 }
 
-// Whether this throw really has this fault.
+// Whether this throw really has this fault, with these clubs and no others.
 pub spec fn Air.shows(self, fault: Fault, throw: Throw) -> Bool {
   match fault {
-    :collision(a, b) => a != b and @catches_club(a, throw) and @catches_club(b, throw)
+    :collision(a, b) => a != b
+      and every club: Club { @catches_club(club, throw) == (club == a or club == b) }
     :empty_hand => throw is not :rest and every at in 0..@flights.size { not @catches(at, throw) }
     :nothing_to_steal => throw is :steal(_)
       and every flight in @flights { not rulebook.is_stolen(flight.course(), @turn, throw) }
-    :dropped(club) => throw is :rest and @catches_club(club, throw)
+    :dropped(dropped) => throw is :rest
+      and every club: Club { @catches_club(club, throw) == (club == dropped) }
   }
 }
 

@@ -142,13 +142,10 @@ fn Chart.last_catcher(self, flight: Flight) -> Hand {
 }
 
 fn Chart.is_in_fault(self, club: Club) -> Bool {
-  // No club is marked unless it reaches the hand at fault, and every club that's blamed is marked.
-  claim if result {
-    @rehearsal.verdict is :fault(_) and @reaches(club, @rehearsal.air.hand())
-  }
-
-  claim if @rehearsal.verdict is :fault(:dropped(blamed)) { result == (club == blamed) }
-  claim if @rehearsal.verdict is :fault(:collision(a, b)) { result == (club == a or club == b) }
+  // A collision or a drop marks every club that reaches that hand, and nothing else is ever marked.
+  claim result
+    == (@rehearsal.verdict is :fault(:collision(_, _) | :dropped(_))
+      and @reaches(club, @rehearsal.air.hand()))
 
   :fault(fault) = @rehearsal.verdict else return false
   match fault {

@@ -35,19 +35,21 @@ pub spec fn is_record(thrown: [Flight], pattern: Pattern, routine: [Throw?], tur
     and every i in 0..thrown.size, j in 0..i { thrown[j].thrown_turn() < thrown[i].thrown_turn() }
 }
 
-// Whether the rulebook finds this fault on this turn.
+// Whether the rulebook finds this fault on this turn, with these clubs and no others.
 pub spec fn is_real(fault: Fault, pattern: Pattern, routine: [Throw?], turn: Int) -> Bool {
   routine.get(turn) is some(some(throw))
     and not rulebook.is_legal(pattern, routine, turn)
     and match fault {
-      :collision(a, b) => a != b
-        and rulebook.catches(a, pattern, routine, turn)
-        and rulebook.catches(b, pattern, routine, turn)
+      :collision(a, b) => a != b and every club: Club {
+        rulebook.catches(club, pattern, routine, turn) == (club == a or club == b)
+      }
       :empty_hand => throw is not :rest
         and every club: Club { not rulebook.catches(club, pattern, routine, turn) }
       :nothing_to_steal => throw is :steal(_)
         and every club: Club { not rulebook.steals(club, pattern, routine, turn) }
-      :dropped(club) => throw is :rest and rulebook.catches(club, pattern, routine, turn)
+      :dropped(dropped) => throw is :rest and every club: Club {
+        rulebook.catches(club, pattern, routine, turn) == (club == dropped)
+      }
     }
 }
 
