@@ -50,13 +50,13 @@ These hold for every routine, with one to four clubs for each juggler. src/ruleb
 **The juggling**
 - A rehearsal never gets past a hand that catches two clubs, throws one that it doesn't hold, rests as one lands or steals nothing.
 - No club appears, vanishes, is in two places or is left on the floor, and each is headed where the throws have sent it.
-- A rehearsal stops early only at the first blank or the first illegal throw, and the fault that it finds there is real.
+- A rehearsal stops early only at the first blank or the first illegal throw, and the fault that it finds there is real. A collision lists all of its clubs, and no other.
 - A routine is judged a win if and only if every throw is legal, the named clubs have changed owners and both jugglers are steady.
 - If a legal routine doesn't win, the hand that's blamed is the first in the steady beats that doesn't get exactly one club. If there's none, the club that's blamed is the first named one that hasn't changed owners.
 
 **What the player is shown**
 - The screen says "Solved!" if and only if the board wins. A puzzle is listed as "(solved)" if and only if its board has won at some time. The jugglers bow just when the board wins and every puzzle is solved.
-- The flights that the chart is drawn from are just those that the throws started, in order. A cell in a row of catches has the one club that reaches that hand, a dot if none does, or BANG if several do. A `!` is given to just the clubs that are blamed, and they do reach the hand at fault. Laying these out on the page is only tested.
+- The flights that the chart is drawn from are just those that the throws started, in order. A cell in a row of catches has the one club that reaches that hand, a dot if none does, or BANG if several do. After a collision or a drop, a `!` is given to just the clubs that reach that hand. Laying these out on the page is only tested.
 - At a blank, there's a warning if and only if several clubs are due in one hand, and it's about the first such hand.
 
 **The blanks and the hints**

@@ -6,7 +6,7 @@ import ./throws { Throw }
 // A club's latest throw. It's due in the hand `to`, unless it's stolen first.
 pub data Flight { club: Club, from: Hand, to: Hand }
 
-pub type Fault = collision(Club, Club) | empty_hand | nothing_to_steal | dropped(Club)
+pub type Fault = collision(List<Club>) | empty_hand | nothing_to_steal | dropped(Club)
 
 pub type Air { pub readonly turn: Size, pub readonly flights: List<Flight> }
   // No club is on the floor: each is due in a hand that has yet to act.
@@ -128,11 +128,15 @@ pub spec fn Air.catches_club(self, club: Club, throw: Throw) -> Bool {
   any at, flight in @flights { flight.club == club and @catches(at, throw) }
 }
 
+pub spec fn are_several(clubs: [Club]) -> Bool {
+  clubs.size > 1 and every i in 0..clubs.size, j in 0..i { clubs[i] != clubs[j] }
+}
+
 // Whether this throw really has this fault, with these clubs and no others.
 pub spec fn Air.shows(self, fault: Fault, throw: Throw) -> Bool {
   match fault {
-    :collision(a, b) => a != b
-      and every club: Club { @catches_club(club, throw) == (club == a or club == b) }
+    :collision(clubs) => are_several(clubs)
+      and every club: Club { @catches_club(club, throw) == clubs.has(club) }
     :empty_hand => throw is not :rest and every at in 0..@flights.size { not @catches(at, throw) }
     :nothing_to_steal => throw is :steal(_)
       and every flight in @flights { not rulebook.is_stolen(flight.course(), @turn, throw) }
@@ -183,11 +187,7 @@ pub fn Air.play(edit self, throw: Throw) -> Flight? {
 // Returns the position of the one flight that the next hand catches, if there is one.
 fn Air.find_catch(self, throw: Throw) -> Int? {
   hand = @hand()
-  first = try @flights.find_where(flight => flight.is_caught(hand, throw))
-  last = try @flights.find_last_where(flight => flight.is_caught(hand, throw))
-  if first != last {
-    fail Fault.collision(@flights[first].club, @flights[last].club)
-  }
-
-  first
+  caught = @flights.filter(flight => flight.is_caught(hand, throw))
+  if caught.size > 1 { fail Fault.collision(caught.map(flight => flight.club)) }
+  @flights.find_where(flight => flight.is_caught(hand, throw))
 }

@@ -28,7 +28,7 @@ test "the number says when a club lands, and the mark says who catches it" {
 }
 
 test "two clubs in one hand collide" {
-  expect after("2 3 3 3 {each("3", "3p", "0")}") fails Fault.collision(:red, :pink)
+  expect after("2 3 3 3 {each("3", "3p", "0")}") fails Fault.collision([:red, :pink])
 }
 
 test "an empty hand can only rest or steal" {
@@ -47,7 +47,7 @@ test "a steal takes the partner's next club a beat early" {
 }
 
 test "a steal with a full hand is a collision" {
-  expect after("3s") fails Fault.collision(:red, :lime)
+  expect after("3s") fails Fault.collision([:red, :lime])
 }
 
 test "a steal needs a club in the air" {

@@ -97,9 +97,7 @@ fn Chart.catch_cell(self, hand: Hand) -> Text {
     return @club_cell(flight.club)
   }
 
-  if hand == @rehearsal.air.hand() and @rehearsal.verdict is :fault(:collision(_, _)) {
-    return "BANG"
-  }
+  if hand == @rehearsal.air.hand() and @rehearsal.verdict is :fault(:collision(_)) { return "BANG" }
 
   match @rehearsal.air.due_in(hand) {
     [] => " ."
@@ -144,12 +142,12 @@ fn Chart.last_catcher(self, flight: Flight) -> Hand {
 fn Chart.is_in_fault(self, club: Club) -> Bool {
   // A collision or a drop marks every club that reaches that hand, and nothing else is ever marked.
   claim result
-    == (@rehearsal.verdict is :fault(:collision(_, _) | :dropped(_))
+    == (@rehearsal.verdict is :fault(:collision(_) | :dropped(_))
       and @reaches(club, @rehearsal.air.hand()))
 
   :fault(fault) = @rehearsal.verdict else return false
   match fault {
-    :collision(first, second) => club == first or club == second
+    :collision(clubs) => clubs.has(club)
     :dropped(dropped) => club == dropped
     :empty_hand | :nothing_to_steal => false
   }

@@ -124,7 +124,7 @@ fn expected_throw(board: Board, turn: Int) -> Text {
 
 fn blamed(rehearsal: Rehearsal) -> List<Club> {
   match rehearsal.verdict {
-    :fault(:collision(first, second)) => [first, second]
+    :fault(:collision(clubs)) => clubs
     :fault(:dropped(club)) => [club]
     else => []
   }

@@ -66,7 +66,8 @@ fn warning_line(air: Air, hand: Hand) -> Text {
 fn fault_line(fault: Fault, hand: Hand) -> Text {
   place = "on beat {hand.beat}: {named(hand)}"
   match fault {
-    :collision(first, second) => "Collision {place} catches both {first.name} and {second.name}."
+    :collision([first, second]) => "Collision {place} catches both {first.name} and {second.name}."
+    :collision(clubs) => "Collision {place} catches {listed(clubs)}."
     :empty_hand => "Empty hand {place} has no club to throw."
     :nothing_to_steal => "Failed steal {place} finds no club due for {hand.juggler.partner().title} on beat {hand.beat + 1}."
     :dropped(club) => "Drop {place} is resting when {club.name} comes down."

@@ -69,7 +69,7 @@ fn expected_facts(goal: Goal, rehearsal: Rehearsal) -> List<Text> {
 
       facts
     }
-    :fault(:collision(first, second)) => place_words(next) + ["{first.name}", "{second.name}"]
+    :fault(:collision(clubs)) => place_words(next) + clubs.map(club => "{club.name}")
     :fault(:empty_hand) => place_words(next)
     :fault(:nothing_to_steal) =>
       place_words(next) + [if next.juggler is :ann { "Ben" } else { "Ann" }, "{next.beat + 1}"]

@@ -1,7 +1,7 @@
 // Runs a routine as far as it goes, and judges it.
 part proofs/rehearsal
 
-import ./air { Air, Fault, Flight }
+import ./air { Air, Fault, Flight, are_several }
 import ./jugglers { Club, Hand, Juggler, Pattern }
 import ./rulebook
 import ./throws { Throw }
@@ -40,8 +40,8 @@ pub spec fn is_real(fault: Fault, pattern: Pattern, routine: [Throw?], turn: Int
   routine.get(turn) is some(some(throw))
     and not rulebook.is_legal(pattern, routine, turn)
     and match fault {
-      :collision(a, b) => a != b and every club: Club {
-        rulebook.catches(club, pattern, routine, turn) == (club == a or club == b)
+      :collision(clubs) => are_several(clubs) and every club: Club {
+        rulebook.catches(club, pattern, routine, turn) == clubs.has(club)
       }
       :empty_hand => throw is not :rest
         and every club: Club { not rulebook.catches(club, pattern, routine, turn) }

@@ -50,7 +50,7 @@ test "a rehearsal stops at the first blank or fault" {
   expect waiting.verdict == :waiting and waiting.air.turn == 3 and waiting.thrown.size == 3
 
   broken = rehearsed("3 2 3 3 3 3 _ 0")
-  expect broken.verdict == :fault(:collision(:blue, :teal))
+  expect broken.verdict == :fault(:collision([:blue, :teal]))
   expect broken.air.hand() == Hand { juggler: :ben, beat: 3 }
 }
 
@@ -117,7 +117,7 @@ fn model_outcome(pattern: Pattern, named: Club, routine: [Throw]) -> Modeled {
 fn outcome_of(verdict: Verdict) -> Str {
   match verdict {
     :waiting => "waiting"
-    :fault(:collision(_, _)) => "collision"
+    :fault(:collision(_)) => "collision"
     :fault(:empty_hand) => "empty hand"
     :fault(:nothing_to_steal) => "nothing to steal"
     :fault(:dropped(_)) => "dropped"
