@@ -71,6 +71,12 @@ test "a collision is marked in the table and in both clubs' flights" {
     """
 }
 
+test "clubs that are stolen into a collision don't also collide in the partner's hand" {
+  lines = drawn(9, "5p 4p 3 4 0 4s").lines()
+  expect lines[2] == "Ann catches red  gold pink rust BANG  .  |pink  .    .    ."
+  expect lines[5] == "Ben catches blue lime teal  .    .    .  |teal rust  .    ."
+}
+
 test "an unsteady ending is marked after the bar" {
   expect drawn(3, "4 3 3p 4p").lines()[2..7].join("\n") == """
     Ann catches red  gold pink red |gold  .   pink blue
