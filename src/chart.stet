@@ -14,13 +14,17 @@ type Chart { board: read Board, rehearsal: read Rehearsal, last_beat: Int, palet
   claim @rehearsal.is_of(@board.puzzle.goal.pattern, @board.routine)
 
 // Whether the rulebook has this hand catch this club or, past where the rehearsal stopped, has the
-// club due in it.
+// club due in it. A club that reaches the hand at fault goes no further.
 spec fn Chart.reaches(self, club: Club, hand: Hand) -> Bool {
   pattern = @board.puzzle.goal.pattern
   turn = rulebook.turn_of(hand.juggler, hand.beat)
   stop = @rehearsal.air.turn
   if turn < stop or (turn == stop and @rehearsal.verdict is :fault(_)) {
     return rulebook.catches(club, pattern, @board.routine, turn)
+  }
+
+  if @rehearsal.verdict is :fault(_) and rulebook.catches(club, pattern, @board.routine, stop) {
+    return false
   }
 
   rulebook.is_in_play(club, pattern)

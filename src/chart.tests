@@ -200,6 +200,20 @@ fn expected_lane(board: Board, rehearsal: Rehearsal, last: Flight) -> Text {
   catches + catch_word(hand, hand.juggler != last.to.juggler) + "!"
 }
 
+// Each catch in the table has a flight that ends there, and each flight's end is in the table.
+fn expect_halves_agree(table: [Text], lanes: [Text]) {
+  for row in table.filter(row => row.contains("catches")) {
+    for beat in 1..=(row.size - 8) / 5 {
+      landing = lanes.filter(lane => lane.get(8 + 5 * beat) == row[0])
+      expect cell(row, beat) == match landing {
+        [] => "."
+        [lane] => lane[..4].trim()
+        else => "BANG"
+      }
+    }
+  }
+}
+
 fn expect_true_picture(board: Board) {
   rehearsal = board.rehearse()
   picture = draw(board, rehearsal, :plain)
@@ -207,6 +221,7 @@ fn expect_true_picture(board: Board) {
   expect_true_table(board, rehearsal, picture[..gap])
 
   lanes = picture[gap + 1..]
+  expect_halves_agree(picture[..gap], lanes)
   expect lanes.size == rehearsal.air.flights.size
   for at, flight in rehearsal.air.flights {
     club = flight.club
