@@ -17,7 +17,7 @@
 ## Other rules
 - Clubs are followed in reading order, Ann before Ben on each beat, and only as far as the first blank. If both go wrong on one beat, Ann's fault is the one shown.
 - The first hand that has several clubs due, at that blank or beyond it, gets a warning. They become a collision when the rehearsal reaches them, unless a steal takes one first.
-- A collision names and marks every club that reaches the hand, stolen ones included.
+- A collision names and marks every club that reaches the hand, stolen ones included. A club that's stolen into a collision leaves a gap in the partner's row of catches.
 - If a legal routine doesn't win, an unsteady hand is blamed before any club. It's the first, in reading order, within its juggler's own steady beats. If both are steady, the first club in the puzzle's list that hasn't changed owners is blamed.
 - Both jugglers act at once, so a club can't be stolen on the beat that it's thrown.
 - Stealing with a hand that a club lands in is a collision, and so is stealing when two clubs that were thrown on earlier beats are due for the partner.

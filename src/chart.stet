@@ -101,13 +101,24 @@ fn Chart.catch_cell(self, hand: Hand) -> Text {
     return @club_cell(flight.club)
   }
 
-  if hand == @rehearsal.air.hand() and @rehearsal.verdict is :fault(:collision(_)) { return "BANG" }
-
-  match @rehearsal.air.due_in(hand) {
+  clubs = @last_seen_in(hand)
+  prove if clubs.size > 1 { @reaches(clubs[0], hand) and @reaches(clubs[1], hand) }
+  match clubs {
     [] => " ."
     [club] => @club_cell(club)
     else => "BANG"
   }
+}
+
+// The clubs whose flights end in this hand.
+fn Chart.last_seen_in(self, hand: Hand) -> List<Club> {
+  claim every i in 0..result.size, j in 0..i { result[i] != result[j] }
+  claim every club: Club {
+    result.has(club)
+      == (rulebook.turn_of(hand.juggler, hand.beat) >= @rehearsal.air.turn and @reaches(club, hand))
+  }
+
+  @rehearsal.air.flights.filter(flight => @last_catcher(flight) == hand).map(flight => flight.club)
 }
 
 // This is padded first, since a color's codes would count toward its width.

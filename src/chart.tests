@@ -59,7 +59,7 @@ test "a collision is marked in the table and in both clubs' flights" {
     Ann catches BANG gold pink  .    .  | .    .    .
         throws  [3s]  4    4    4    0  |
                 ^^^^
-    Ben catches blue lime teal  .    .  | .    .    .
+    Ben catches blue  .   teal  .    .  | .    .    .
         throws  [??] [  ]  3   [  ]  3  |
 
     red  to Ben _A!
@@ -115,8 +115,8 @@ fn cell(row: Str, beat: Int) -> Text {
 fn expected_catch(rehearsal: Rehearsal, hand: Hand) -> Text {
   var clubs = rehearsal.thrown.filter(flight => flight.from == hand).map(flight => flight.club)
   for flight in rehearsal.air.flights {
-    is_snatched = hand == rehearsal.air.hand() and blamed(rehearsal).has(flight.club)
-    if flight.to == hand or is_snatched { clubs.push(flight.club) }
+    end = if blamed(rehearsal).has(flight.club) { rehearsal.air.hand() } else { flight.to }
+    if end == hand { clubs.push(flight.club) }
   }
 
   if clubs.size > 1 { "BANG" } else { clubs.first()?.name else "." }
