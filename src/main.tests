@@ -49,6 +49,14 @@ test "each refusal says why" with scenarios {
   })
 }
 
+test "a line that uses a throw too often is told how many the tray has" with scenarios {
+  with_game(() => {
+    expect last_line("3 3\n") == "The tray has only 1 copy of 3."
+    expect last_line("puzzle 2\n3p 3p 3p\n") == "The tray has only 2 copies of 3p."
+    expect last_line("3\n3\n") == "There's no 3 in the tray."
+  })
+}
+
 test "a collision of three clubs names and marks all three" with scenarios {
   with_game(() => {
     shown = played("puzzle 8\n3 3p 2p 3 4\n")
