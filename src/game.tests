@@ -135,6 +135,10 @@ fn shown_in_blanks(screen: [Text]) -> List<Text> {
   shown
 }
 
+fn shown_in_tray(screen: [Text]) -> List<Text> {
+  screen.filter_map(row => row.strip_prefix("Tray: ")).join("").words().map(word => copy word)
+}
+
 test "the blanks and the tray agree with a plain model of a sitting" (moves: List<Move>) {
   var game = Game.new(:plain), level = 0
   var stacks: List<List<List<Text>>> =
@@ -154,13 +158,48 @@ test "the blanks and the tray agree with a plain model of a sitting" (moves: Lis
     expect shown_in_blanks(screen) == stack[stack.size - 1]
 
     tray = left_over(puzzle, stack[stack.size - 1]) else panic("the model overdrew the tray")
-    listed =
-      screen.filter_map(row => row.strip_prefix("Tray: ")).join("").words().map(word => copy word)
+    listed = shown_in_tray(screen)
     if tray.is_empty() {
       expect listed == ["empty"]
     } else {
       expect listed.sorted() == tray.sorted()
     }
+  }
+}
+
+// Each thing that could truly be said against these throws, going by the screen alone.
+fn true_objections(screen: [Text], words: [Text]) -> List<Text> {
+  var objections = List<Text>()
+  blanks = shown_in_blanks(screen).count(word => word == "")
+  if blanks == 0 {
+    objections.push("Every blank is filled. To change one, name it, as in a3 4p.")
+  } else if words.size > blanks {
+    objections.push("That's too many throws for {blanks.with_noun("blank", "blanks")}.")
+  }
+
+  for word in words {
+    held = shown_in_tray(screen).count(each => each == word)
+    if held == 0 {
+      objections.push("There's no {word} in the tray.")
+    } else if words.count(each => each == word) > held {
+      objections.push("The tray has only {held.with_noun("copy", "copies")} of {word}.")
+    }
+  }
+
+  objections
+}
+
+test "throws are refused just when there's a reason, and the reason is true" (seed: u32) {
+  level = each(0..levels.all.size)
+  var rng = random.new(seed), game = Game.new(:plain)
+  _ = typed(edit game, "puzzle {level + 1}")
+  for _ in 0..20 {
+    words =
+      List.filled_by(rng.between(1, 4), _ => supply_word(levels.all[level].puzzle, rng.below(9)))
+    objections = true_objections(typed(edit game, "show"), words)
+    answer = typed(edit game, words.join(" "))
+    expect (answer.size == 1) == (objections.size > 0)
+    if answer.size == 1 { expect objections.has(answer[0]) }
   }
 }
 
