@@ -86,13 +86,17 @@ fn unsteady_lines(goal: Goal, air: Air, hand: Hand) -> List<Text> {
   ]
 }
 
+// `board` is as the player sees it, with none of the refused line's throws.
 pub fn refusal_line(refusal: Refusal, board: Board) -> Text {
   match refusal {
     :no_such_beat(beat) =>
       "There's no beat {beat}. The table has beats 1 to {board.puzzle.beats()}."
     :not_a_blank(hand) =>
       "{hand.juggler.title}'s throw on beat {hand.beat} is part of the puzzle, and can't change."
-    :none_left(throw) => "There's no {throw.notation()} in the tray."
+    :none_left(throw) => match board.remaining(throw) {
+      0 => "There's no {throw.notation()} in the tray."
+      held => "The tray has only {held.with_noun("copy", "copies")} of {throw.notation()}."
+    }
   }
 }
 
