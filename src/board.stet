@@ -97,6 +97,14 @@ pub fn Board.set(edit self, hand: Hand, entry: Throw?) {
         or entry is some(throw)
           and (old @routine[hand.turn()] == throw or (old self).remaining(throw) > 0)))
   claim if fails { @routine == old @routine }
+  claim if fails Refusal(reason) {
+    match reason {
+      :no_such_beat(beat) => beat == hand.beat and not (1 <= beat <= @puzzle.given.size / 2)
+      :not_a_blank(named) => named == hand and @puzzle.given.get(hand.turn()) is some(some(_))
+      :none_left(throw) => entry == throw and @remaining(throw) == 0
+    }
+  }
+
   claim if succeeds {
     every turn, now in @routine {
       now == if turn == hand.turn() { entry } else { old @routine[turn] }
@@ -120,6 +128,14 @@ pub spec fn Board.wins(self) -> Bool {
 pub fn Board.rehearse(self) -> Rehearsal {
   claim (result.verdict is :won) == @wins()
   claim result.is_of(@puzzle.goal.pattern, @routine)
+  claim if result.verdict is :waiting { @routine.get(result.air.turn) is some(none) }
+  claim if result.verdict is :unsteady(hand) {
+    rehearsal.is_first_off_pattern(hand, @puzzle.goal.pattern, @routine)
+  }
+
+  claim if result.verdict is :not_swapped(club) {
+    rehearsal.is_first_unswapped(club, @puzzle.goal, @routine)
+  }
 
   rehearsal.rehearse(@puzzle.goal, @routine)
 }

@@ -123,6 +123,8 @@ fn Chart.last_seen_in(self, hand: Hand) -> List<Club> {
 
 // This is padded first, since a color's codes would count toward its width.
 fn Chart.club_cell(self, club: Club) -> Text {
+  claim if @palette is :plain { result.starts_with(club.name) }
+
   paint(club.name.pad_end(beat_width - 1), club, @palette)
 }
 

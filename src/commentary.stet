@@ -22,7 +22,10 @@ pub fn verdict_lines(goal: Goal, rehearsal: Rehearsal) -> List<Text> {
   claim result.size >= 1
   claim every line in result { line.starts_with("Solved!") == (rehearsal.verdict is :won) }
   claim if rehearsal.verdict is :waiting {
-    every line in result { is_waiting_line(line) }
+    (every line in result { is_waiting_line(line) }) and match rehearsal.air.first_crowded_hand() {
+      some(first) => result.size == 2 and result[1] == warning_line(rehearsal.air, first)
+      none => result.size == 1
+    }
   }
 
   match rehearsal.verdict {
