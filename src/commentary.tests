@@ -106,6 +106,17 @@ test "every verdict of every puzzle names the right beats, hands and clubs" {
   }
 }
 
+// A club can't be stolen on the beat that it's thrown. So in a new puzzle where Ben could try to
+// steal a 1 of Ann's, "finds no club due" would be false, and this test would say so.
+test "in every puzzle, a failed steal really has no club due for the partner" {
+  for board in plays.boards_of(each(0..levels.all.size)) {
+    stopped = board.rehearse()
+    if stopped.verdict is not :fault(:nothing_to_steal) { continue }
+    thief = stopped.air.hand()
+    expect stopped.air.due_in(Hand { juggler: thief.juggler.partner(), beat: thief.beat + 1 }) == []
+  }
+}
+
 test "a club of Ben's that doesn't cross is said to end with Ben" {
   goal = Goal { ..steal_red, named: [:red, :lime] }
   expect verdict_lines(goal, rehearsal.rehearse(goal, [:pass(3), :pass(3)]))
