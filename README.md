@@ -56,8 +56,8 @@ These hold for every routine, with one to four clubs for each juggler. src/ruleb
 
 **What the player is shown**
 - The screen says "Solved!" if and only if the board wins. A puzzle is listed as "(solved)" if and only if its board has won at some time. The jugglers bow just when the board wins and every puzzle is solved.
-- The flights that the chart is drawn from are just those that the throws started, in order. A cell in a row of catches has the one club that reaches that hand, a dot if none does, or BANG if several do. After a collision or a drop, a `!` is given to just the clubs that reach that hand. Laying these out on the page is only tested.
-- At a blank, there's a warning if and only if several clubs are due in one hand, and it's about the first such hand.
+- The flights that the chart is drawn from are just those that the throws started, in order. A cell in a row of catches has the one club that reaches that hand, a dot if none does, or BANG if several do. A club that's stolen into a collision is in the thief's cell alone. After a collision or a drop, a `!` is given to just the clubs that reach that hand. Coloring these and laying them out on the page are only tested.
+- At a blank, the verdict has a warning if and only if several clubs are due in one hand, and it's made from the first such hand. Its words, and putting it on the screen, are only tested.
 
 **The blanks and the hints**
 - Each level keeps its own puzzle. The puzzle's own throws never change, and no throw is used more often than the puzzle supplies it. Any blank accepts any throw that isn't used up, and the tray has just those.
@@ -65,12 +65,13 @@ These hold for every routine, with one to four clubs for each juggler. src/ruleb
 - The solver finds every winning way to fill a puzzle, and nothing else.
 - A hint gives a throw only if the board can still be won with it. It calls a throw wrong only if it's the player's own, the board can't be won as it stands, and a solution has another throw there. It says that a puzzle is solved, or has no solution, just when that's so.
 
-The proofs stop short of reading and printing, and don't show that a call ends without a panic. They take each club's first owner and first beat from the same table as the code does.
+The proofs stop short of reading and printing. They don't show that a command is carried out, that it's answered with the up-to-date screen, or that a call ends without a panic. They take each club's first owner and first beat from the same table as the code does.
 
 ## What's only tested
 
-- The layout of the chart, the letters and `*` in its flights, and the beats, hands and clubs that a verdict's words name. These are read back for every rehearsal that the eleven puzzles can show, and the chart for long random routines too.
+- The layout of the chart, the letters and `*` in its flights, and the beats, hands and clubs that a verdict's words name. These are read back for every rehearsal that the eleven puzzles can show, and the chart for long random routines too. Its table is also compared with its flights.
 - Reading commands, which blank each typed throw goes in, undo, and the tray as it's printed. These are compared with a plain model of a sitting.
+- That a line of throws is refused just when the screen shows a reason, and that the reason given is true, on random lines.
 - That each puzzle has exactly one solution, by running the solver, and that typing what the hints say wins it.
 - That steady jugglers can carry on with their plain throws, and unsteady ones can't. In the eleven puzzles, the hand that's blamed is where they'd first go wrong.
 - The shapes of the arcs, the colors, the rest of the screen and the other wording, by examples.
