@@ -102,6 +102,8 @@ fn Chart.catch_cell(self, hand: Hand) -> Text {
   }
 
   clubs = @last_seen_in(hand)
+
+  // If there are several, the first two show that none is alone.
   prove if clubs.size > 1 { @reaches(clubs[0], hand) and @reaches(clubs[1], hand) }
   match clubs {
     [] => " ."

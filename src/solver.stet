@@ -114,6 +114,7 @@ fn completions(board: Board) -> List<Board> {
 
   prove every throw in tray { choices.has(throw) }
   for tried, throw in choices {
+    // All that's found is a solution, and no solution with a throw that's been tried is missing.
     invariant every answer in found { completes(answer, board) }
     invariant every answer: Board {
       if completes(answer, board) and answer.routine[blank] is some(needed) {
