@@ -1,12 +1,7 @@
 # Notes
 
 ## Open questions
-- **What is a steal?** SPEC.md doesn't say. Here an empty hand snatches the club that's in the air and due in the partner's hand on the next beat, and throws it to its own juggler. So a steal moves a catch one beat earlier, and leaves the partner a gap.
-- **Who owns a club?** Here it's the juggler who will catch it next when the table ends, so a pass that's still in the air counts. Clubs that a puzzle doesn't name may end with either juggler.
-- **What is the steady pattern?** Here a juggler with n clubs throws a plain n on every beat. To be back in it, they need exactly one club due on each of the n beats after the table.
-- **Will there be more puzzles?** Two verdicts are right in these eleven, but not for every routine. A test fails if a new puzzle can reach either, and it would then need new words.
-  - Only a juggler's own steady beats are judged. If Ann has 4 clubs and Ben 2, the one-beat routine `3p 2` blames Ann's empty hand on beat 5, though carrying on would collide in Ben's on beat 4. The alternative is to blame a stray club that would meet a plain throw.
-  - If Ben tries to steal a club that Ann throws as a 1 on the same beat, he "finds no club due", though the chart shows one. The alternative is to say that it isn't in the air yet.
+- **Does reordering `swap` or `tray` change a puzzle?** Here it does, so loading it again starts it afresh, since both orders show on the screen. A change of case or spacing in those lines doesn't.
 
 ## Rules that must always hold
 1. No hand catches two clubs on one beat.
@@ -16,13 +11,18 @@
 5. The mistake that I'm shown is a real one, and it's the first.
 6. I can only fill blanks, and only with the throws that the puzzle gave me.
 7. Every puzzle can be won, and following the hints wins it.
+8. Every puzzle that loads is just what its file says, and has as many solutions as I'm told.
+9. A refused load changes nothing, and no load disturbs a puzzle that its file doesn't name.
 
 ## Other rules
+- In a steal, an empty hand snatches the club that's in the air and due in the partner's hand on the next beat, and throws it to its own juggler. So a steal moves a catch one beat earlier, and leaves the partner a gap.
+- A club's owner is the juggler who will catch it next when the table ends, so a pass that's still in the air counts. Clubs that a puzzle doesn't name may end with either juggler.
+- In the steady pattern, a juggler with n clubs throws a plain n on every beat. To be back in it, they need exactly one club due on each of the n beats after the table.
 - Clubs are followed in reading order, Ann before Ben on each beat, and only as far as the first blank. If both go wrong on one beat, Ann's fault is the one shown.
 - The first hand that has several clubs due, at that blank or beyond it, gets a warning. They become a collision when the rehearsal reaches them, unless a steal takes one first.
 - A collision names and marks every club that reaches the hand, stolen ones included. A club that's stolen into a collision leaves a gap in the partner's row of catches.
-- If a legal routine doesn't win, an unsteady hand is blamed before any club. It's the first, in reading order, within its juggler's own steady beats. If both are steady, the first club in the puzzle's list that hasn't changed owners is blamed.
-- Both jugglers act at once, so a club can't be stolen on the beat that it's thrown.
+- If a legal routine doesn't win, an unsteady hand is blamed before any club. It's the first, in reading order, that would go wrong if both jugglers carried on with plain throws. Past its juggler's steady beats, that's a hand where a stray club would meet a plain throw. If both are steady, the first club in the puzzle's list that hasn't changed owners is blamed.
+- Both jugglers act at once, so a club can't be stolen on the beat that it's thrown. If Ben's steal fails and Ann has thrown a `1` or a `1s` on that beat, he's told that he can't take that club as it's thrown.
 - Stealing with a hand that a club lands in is a collision, and so is stealing when two clubs that were thrown on earlier beats are due for the partner.
 - Both jugglers use the right hand on odd beats and the left on even ones.
 - Throws may be left over in the tray.
@@ -30,4 +30,11 @@
 - Every puzzle is open from the start. Each keeps its own throws and undo history until the program ends, and nothing is saved.
 - A puzzle stays marked as solved if its throws are changed afterward.
 - A hint names a wrong throw before it gives a right one, and never changes the table.
-- Commands ignore case, and an empty line draws the puzzle again. `quit` or the end of input exits with 0.
+- Any solution wins. A hint goes by the solution that keeps the most of the player's throws.
+- Words agree with their numbers: `1 club`, `on beat 4`, `only beat 1`, `1 solution`.
+- Loading a puzzle or giving a hint takes two seconds at most.
+- A refused file gets the first fault met in reading. A file's size is met first. A title that's built in, repeated or one too many is met at its own line, and having no solution is met once the tray has been read.
+- A puzzle that replaces another doesn't count again toward the 99. Titles that differ in case are different titles.
+- A byte-order mark at the start of a file is ignored, and a comment may hold any bytes. A `#` later in a line doesn't start a comment.
+- `load` with no file isn't a command.
+- Commands ignore case, apart from a file's name, and an empty line draws the puzzle again. `quit` or the end of input exits with 0.
