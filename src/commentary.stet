@@ -80,12 +80,19 @@ fn fault_line(fault: Fault, hand: Hand) -> Text {
 fn unsteady_lines(goal: Goal, air: Air, hand: Hand) -> List<Text> {
   juggler = hand.juggler
   first = air.hand().beat
-  last = first + goal.pattern.clubs_of(juggler) - 1
-  due = air.due_in(hand)
-  trouble = if due.is_empty() { "be empty" } else { "catch {listed(due)}" }
+  plain = goal.pattern.clubs_of(juggler)
+  last = first + plain - 1
+  var caught = air.due_in(hand).map(club => copy club.name)
+  var needed = "on each of beats {first} to {last}"
+  if hand.beat > last {
+    caught.push("a plain {plain}")
+    needed.add(", and none later")
+  }
+
+  trouble = if caught.is_empty() { "be empty" } else { "catch {joined(caught)}" }
   [
     "Not steady: on beat {hand.beat}, {named(hand)} would {trouble}.",
-    "{juggler.title} needs exactly one club on each of beats {first} to {last}.",
+    "{juggler.title} needs exactly one club {needed}.",
   ]
 }
 
@@ -125,8 +132,9 @@ pub fn address(hand: Hand) -> Text { "{hand.juggler.name[..1]}{hand.beat}" }
 
 fn named(hand: Hand) -> Text { "{hand.juggler.title}'s {hand.side()} hand" }
 
-fn listed(clubs: [Club]) -> Text {
-  names = clubs.map(club => club.name)
+fn listed(clubs: [Club]) -> Text { joined(clubs.map(club => copy club.name)) }
+
+fn joined(names: [Text]) -> Text {
   if names.size < 2 { return names.join("") }
   "{names[..names.size - 1].join(", ")} and {names[names.size - 1]}"
 }

@@ -7,9 +7,12 @@ import ./throws
 const steal_red = Goal { pattern: Pattern { ann: 3, ben: 3 }, named: [:red] }
 
 // The verdict on a routine that's given in reading order.
-fn said(routine: Str) -> Text {
+fn said(routine: Str) -> Text { said_with(3, 3, routine) }
+
+fn said_with(ann: Int, ben: Int, routine: Str) -> Text {
+  goal = Goal { ..steal_red, pattern: Pattern { ann, ben } }
   entries = routine.words().map(word => throws.parse(word))
-  verdict_lines(steal_red, rehearsal.rehearse(steal_red, entries)).join(" ")
+  verdict_lines(goal, rehearsal.rehearse(goal, entries)).join(" ")
 }
 
 test said {
@@ -24,6 +27,15 @@ test said {
   "3 2"              => "Not steady: on beat 3, Ben's right hand would catch blue and teal. Ben needs exactly one club on each of beats 2 to 4."
   "3 3"              => "Both are steady, but the red club ends with Ann."
   "3p 3p"            => "Solved! The clubs have changed owners, and both jugglers are steady."
+}
+
+test "a stray club is blamed where it would meet a plain throw" {
+  expect said_with(4, 2, "3p 2")
+    == "Not steady: on beat 4, Ben's left hand would catch red and a plain 2. Ben needs exactly one club on each of beats 2 to 3, and none later."
+  expect said_with(4, 2, "4p 2 3p 2")
+    .starts_with("Not steady: on beat 5, Ann's right hand would be empty.")
+  expect said_with(2, 4, "2 4p 2 3p")
+    == "Not steady: on beat 5, Ann's right hand would catch blue, lime and a plain 2. Ann needs exactly one club on each of beats 3 to 4, and none later."
 }
 
 test "the goal says who gets which clubs" {
@@ -76,8 +88,10 @@ fn expected_facts(goal: Goal, rehearsal: Rehearsal) -> List<Text> {
     :fault(:dropped(club)) => place_words(next) + ["{club.name}"]
     :unsteady(hand) => {
       clubs = if hand.juggler is :ann { goal.pattern.ann } else { goal.pattern.ben }
+      plain: List<Text> = if hand.beat >= next.beat + clubs { ["{clubs}"] } else { [] }
       place_words(hand)
         + due_words(air, hand)
+        + plain
         + [place_words(hand)[1], "{next.beat}", "{next.beat + clubs - 1}"]
     }
     :not_swapped(club) => {
@@ -103,6 +117,17 @@ test "every verdict of every puzzle names the right beats, hands and clubs" {
   for board in plays.boards_of(each(0..levels.all.size)) {
     lines = verdict_lines(board.puzzle.goal, board.rehearse())
     expect stated_facts(lines) == expected_facts(board.puzzle.goal, board.rehearse())
+  }
+}
+
+test "the verdict on any routine names the right beats, hands and clubs" (
+  pattern: Pattern,
+  seed: u32,
+) {
+  goal = Goal { pattern, named: [:red, :blue] }
+  for board in plays.random_boards(goal, seed) {
+    expect stated_facts(verdict_lines(goal, board.rehearse()))
+      == expected_facts(goal, board.rehearse())
   }
 }
 

@@ -162,6 +162,8 @@ pub fn judge_ending(goal: Goal, air: Air) -> Verdict {
   :won
 }
 
+// The first hand that would go wrong if both jugglers carried on with plain throws. Those start to
+// land after a juggler's steady beats, so from then on, no other club may be due.
 fn first_unsteady_hand(pattern: Pattern, air: Air) -> Hand? {
   claim (result is none) == (is_steady(pattern, air, :ann) and is_steady(pattern, air, :ben))
   claim if result is some(hand) { is_first_off(hand, pattern, air) }
@@ -169,7 +171,8 @@ fn first_unsteady_hand(pattern: Pattern, air: Air) -> Hand? {
   for ahead in 0..max(pattern.ann, pattern.ben) {
     for juggler in Juggler.all {
       hand = Hand { juggler, beat: air.hand().beat + ahead }
-      if ahead < pattern.clubs_of(juggler) and air.due_in(hand).size != 1 { return hand }
+      needed = if ahead < pattern.clubs_of(juggler) { 1 } else { 0 }
+      if air.due_in(hand).size != needed { return hand }
     }
   }
 
@@ -189,7 +192,11 @@ spec fn is_steady(pattern: Pattern, air: Air, juggler: Juggler) -> Bool {
 
 spec fn is_off(pattern: Pattern, air: Air, juggler: Juggler, beat: Int) -> Bool {
   next = rulebook.beat_of(air.turn)
-  next <= beat < next + rulebook.club_count(pattern, juggler) and not air.has_one_due(juggler, beat)
+  if beat < next + rulebook.club_count(pattern, juggler) {
+    next <= beat and not air.has_one_due(juggler, beat)
+  } else {
+    any at in 0..air.flights.size { air.is_due(at, juggler, beat) }
+  }
 }
 
 spec fn is_first_off(hand: Hand, pattern: Pattern, air: Air) -> Bool {

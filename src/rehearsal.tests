@@ -1,6 +1,7 @@
 import random
 import ./levels
-import ./plays
+import ./board { Board }
+import ./plays { random_throw }
 import ./throws
 
 fn rehearsed(
@@ -165,12 +166,6 @@ test "long routines agree with the model" (pattern: Pattern, named: Club, seed: 
   }
 }
 
-fn random_throw(edit rng: random.Rng) -> Throw {
-  height = rng.between(1, 5)
-  options: List<Throw> = [:rest, :own(height), :pass(height), :steal(height)]
-  options[rng.below(4)]
-}
-
 // This tries the definition of steady against what it's for.
 test "jugglers are steady just when they can carry on with their plain throws" (
   pattern: Pattern,
@@ -189,16 +184,27 @@ test "jugglers are steady just when they can carry on with their plain throws" (
   }
 }
 
-// Only a juggler's own steady beats are judged. So in a new puzzle with uneven jugglers, a stray
-// club just after Ben's could collide before the hand that's blamed, and this test would say so.
+fn expect_blame_where_carrying_on_fails(board: Board) {
+  :unsteady(hand) = board.rehearse().verdict else return
+  goal = board.puzzle.goal
+  plain_beat: List<Throw?> = [:own(goal.pattern.ann), :own(goal.pattern.ben)]
+  var longer = copy board.routine
+  for _ in 0..4 { longer.extend(plain_beat) }
+  carried_on = rehearse(goal, longer)
+  expect carried_on.verdict is :fault(_) and carried_on.air.hand() == hand
+}
+
 test "in every puzzle, the unsteady hand is where carrying on would first go wrong" {
   for board in plays.boards_of(each(0..levels.all.size)) {
-    :unsteady(hand) = board.rehearse().verdict else continue
-    goal = board.puzzle.goal
-    plain_beat: List<Throw?> = [:own(goal.pattern.ann), :own(goal.pattern.ben)]
-    var longer = copy board.routine
-    for _ in 0..4 { longer.extend(plain_beat) }
-    carried_on = rehearse(goal, longer)
-    expect carried_on.verdict is :fault(_) and carried_on.air.hand() == hand
+    expect_blame_where_carrying_on_fails(board)
+  }
+}
+
+test "in any routine, the unsteady hand is where carrying on would first go wrong" (
+  pattern: Pattern,
+  seed: u32,
+) {
+  for board in plays.random_boards(Goal { pattern, named: [] }, seed) {
+    expect_blame_where_carrying_on_fails(board)
   }
 }

@@ -138,7 +138,9 @@ pub spec fn ends_steady(pattern: Pattern, routine: [Throw?], juggler: Juggler) -
   }
 }
 
-// Whether the steady pattern needs one club in this hand, and it would get none or several.
+// Whether this hand would go wrong if its juggler carried on with plain throws, and none had yet.
+// It needs one club on each steady beat. After those it gets a plain throw, and has room for no
+// more.
 pub spec fn ends_off_pattern(
   pattern: Pattern,
   routine: [Throw?],
@@ -146,8 +148,11 @@ pub spec fn ends_off_pattern(
   beat: Int,
 ) -> Bool {
   next = beat_of(routine.size)
-  next <= beat < next + club_count(pattern, juggler)
-    and not ends_with_one_due(pattern, routine, juggler, beat)
+  if beat < next + club_count(pattern, juggler) {
+    next <= beat and not ends_with_one_due(pattern, routine, juggler, beat)
+  } else {
+    any club: Club { ends_due(club, pattern, routine, juggler, beat) }
+  }
 }
 
 pub spec fn changes_owners(club: Club, pattern: Pattern, routine: [Throw?]) -> Bool {
