@@ -30,7 +30,7 @@ pub fn verdict_lines(goal: Goal, rehearsal: Rehearsal) -> List<Text> {
 
   match rehearsal.verdict {
     :waiting => waiting_lines(rehearsal.air)
-    :fault(fault) => [fault_line(fault, rehearsal.air.hand())]
+    :fault(fault) => [fault_line(fault, rehearsal.air)]
     :unsteady(hand) => unsteady_lines(goal, rehearsal.air, hand)
     :not_swapped(club) => [
       "Both are steady, but the {club.name} club ends with {club.first_owner.title}.",
@@ -66,15 +66,23 @@ fn warning_line(air: Air, hand: Hand) -> Text {
   "Look out: {listed(air.due_in(hand))} are due in {named(hand)} on beat {hand.beat}."
 }
 
-fn fault_line(fault: Fault, hand: Hand) -> Text {
+fn fault_line(fault: Fault, air: Air) -> Text {
+  hand = air.hand()
   place = "on beat {hand.beat}: {named(hand)}"
   match fault {
     :collision([first, second]) => "Collision {place} catches both {first.name} and {second.name}."
     :collision(clubs) => "Collision {place} catches {listed(clubs)}."
     :empty_hand => "Empty hand {place} has no club to throw."
-    :nothing_to_steal => "Failed steal {place} finds no club due for {hand.juggler.partner().title} on beat {hand.beat + 1}."
+    :nothing_to_steal => "Failed steal {place} {why_steal_failed(air)}."
     :dropped(club) => "Drop {place} is resting when {club.name} comes down."
   }
+}
+
+// If a club is due for the partner and the steal still failed, it was thrown on this very beat.
+fn why_steal_failed(air: Air) -> Text {
+  robbed = Hand { juggler: air.hand().juggler.partner(), beat: air.hand().beat + 1 }
+  if air.due_in(robbed).first() is some(club) { return "can't take {club.name} as it's thrown" }
+  "finds no club due for {robbed.juggler.title} on beat {robbed.beat}"
 }
 
 fn unsteady_lines(goal: Goal, air: Air, hand: Hand) -> List<Text> {

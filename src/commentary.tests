@@ -38,6 +38,15 @@ test "a stray club is blamed where it would meet a plain throw" {
     == "Not steady: on beat 5, Ann's right hand would catch blue, lime and a plain 2. Ann needs exactly one club on each of beats 3 to 4, and none later."
 }
 
+test "a club can't be taken as it's thrown, whether as a 1 or a 1s" {
+  expect said_with(1, 1, "1 2 1 1s")
+    == "Failed steal on beat 2: Ben's left hand can't take red as it's thrown."
+  expect said_with(1, 1, "3 2 1s 1s")
+    == "Failed steal on beat 2: Ben's left hand can't take blue as it's thrown."
+  expect said_with(1, 1, "1 2 1p 1s")
+    == "Failed steal on beat 2: Ben's left hand finds no club due for Ann on beat 3."
+}
+
 test "the goal says who gets which clubs" {
   goal = Goal { pattern: Pattern { ann: 4, ben: 2 }, named: [:red, :gold, :rust, :lime] }
   expect goal_lines(goal) == [
@@ -68,8 +77,18 @@ fn due_words(air: Air, hand: Hand) -> List<Text> {
   air.flights.filter(flight => flight.to == hand).map(flight => copy flight.club.name)
 }
 
+// The club that Ann has just thrown as a 1 or a 1s, if it's now Ben's turn.
+fn just_thrown_low(board: Board) -> Club? {
+  rehearsal = board.rehearse()
+  if rehearsal.air.turn % 2 == 0 { return none }
+  if board.routine[rehearsal.air.turn - 1] is not some(:own(1) | :steal(1)) { return none }
+  rehearsal.thrown.last()?.club
+}
+
 // The beats, jugglers, sides and clubs that a verdict's words have to name, in order.
-fn expected_facts(goal: Goal, rehearsal: Rehearsal) -> List<Text> {
+fn expected_facts(board: Board) -> List<Text> {
+  goal = board.puzzle.goal
+  rehearsal = board.rehearse()
   air = rehearsal.air
   next = air.hand()
   match rehearsal.verdict {
@@ -83,6 +102,8 @@ fn expected_facts(goal: Goal, rehearsal: Rehearsal) -> List<Text> {
     }
     :fault(:collision(clubs)) => place_words(next) + clubs.map(club => "{club.name}")
     :fault(:empty_hand) => place_words(next)
+    :fault(:nothing_to_steal) if just_thrown_low(board) is some(club) =>
+      place_words(next) + ["{club.name}"]
     :fault(:nothing_to_steal) =>
       place_words(next) + [if next.juggler is :ann { "Ben" } else { "Ann" }, "{next.beat + 1}"]
     :fault(:dropped(club)) => place_words(next) + ["{club.name}"]
@@ -116,7 +137,7 @@ const punctuation = ascii_set(",.:")
 test "every verdict of every puzzle names the right beats, hands and clubs" {
   for board in plays.boards_of(each(0..levels.all.size)) {
     lines = verdict_lines(board.puzzle.goal, board.rehearse())
-    expect stated_facts(lines) == expected_facts(board.puzzle.goal, board.rehearse())
+    expect stated_facts(lines) == expected_facts(board)
   }
 }
 
@@ -126,14 +147,11 @@ test "the verdict on any routine names the right beats, hands and clubs" (
 ) {
   goal = Goal { pattern, named: [:red, :blue] }
   for board in plays.random_boards(goal, seed) {
-    expect stated_facts(verdict_lines(goal, board.rehearse()))
-      == expected_facts(goal, board.rehearse())
+    expect stated_facts(verdict_lines(goal, board.rehearse())) == expected_facts(board)
   }
 }
 
-// A club can't be stolen on the beat that it's thrown. So in a new puzzle where Ben could try to
-// steal a 1 of Ann's, "finds no club due" would be false, and this test would say so.
-test "in every puzzle, a failed steal really has no club due for the partner" {
+test "in every built-in puzzle, a failed steal really has no club due for the partner" {
   for board in plays.boards_of(each(0..levels.all.size)) {
     stopped = board.rehearse()
     if stopped.verdict is not :fault(:nothing_to_steal) { continue }
