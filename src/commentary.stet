@@ -12,10 +12,8 @@ pub fn goal_lines(goal: Goal) -> List<Text> {
     if not clubs.is_empty() { gifts.push("{giver.partner().title} gets {listed(clubs)}.") }
   }
 
-  [
-    "Goal: {gifts.join(" ")}",
-    "      Ann ends steady with {goal.pattern.ann} clubs, and Ben with {goal.pattern.ben}.",
-  ]
+  anns = goal.pattern.ann.with_noun("club", "clubs")
+  ["Goal: {gifts.join(" ")}", "      Ann ends steady with {anns}, and Ben with {goal.pattern.ben}."]
 }
 
 pub fn verdict_lines(goal: Goal, rehearsal: Rehearsal) -> List<Text> {
@@ -91,7 +89,7 @@ fn unsteady_lines(goal: Goal, air: Air, hand: Hand) -> List<Text> {
   plain = goal.pattern.clubs_of(juggler)
   last = first + plain - 1
   var caught = air.due_in(hand).map(club => copy club.name)
-  var needed = "on each of beats {first} to {last}"
+  var needed = if first == last { "on beat {first}" } else { "on each of beats {first} to {last}" }
   if hand.beat > last {
     caught.push("a plain {plain}")
     needed.add(", and none later")
@@ -107,8 +105,10 @@ fn unsteady_lines(goal: Goal, air: Air, hand: Hand) -> List<Text> {
 // `board` is as the player sees it, with none of the refused line's throws.
 pub fn refusal_line(refusal: Refusal, board: Board) -> Text {
   match refusal {
-    :no_such_beat(beat) =>
-      "There's no beat {beat}. The table has beats 1 to {board.puzzle.beats()}."
+    :no_such_beat(beat) => match board.puzzle.beats() {
+      1 => "There's no beat {beat}. The table has only beat 1."
+      last => "There's no beat {beat}. The table has beats 1 to {last}."
+    }
     :not_a_blank(hand) =>
       "{hand.juggler.title}'s throw on beat {hand.beat} is part of the puzzle, and can't change."
     :none_left(throw) => match board.remaining(throw) {

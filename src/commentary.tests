@@ -55,6 +55,17 @@ test "the goal says who gets which clubs" {
   ]
 }
 
+test "words agree with a single club or beat" {
+  puzzle = levels.puzzle(Pattern { ann: 1, ben: 1 }, [:red], "_", "_", "1p 1p")
+  expect goal_lines(puzzle.goal)[1] == "      Ann ends steady with 1 club, and Ben with 1."
+  expect refusal_line(:no_such_beat(2), Board.new(puzzle))
+    == "There's no beat 2. The table has only beat 1."
+  expect said_with(1, 1, "1 2")
+    == "Not steady: on beat 2, Ben's left hand would be empty. Ben needs exactly one club on beat 2."
+  expect said_with(1, 3, "1 2p")
+    == "Not steady: on beat 3, Ann's right hand would catch blue and a plain 1. Ann needs exactly one club on beat 2, and none later."
+}
+
 test "of several collisions ahead, the warning is of the first" {
   expect said("4p 4p 3p 1 _ _").ends_with("lime and teal are due in Ben's right hand on beat 3.")
   expect said("2 2 _ _").ends_with("red and pink are due in Ann's right hand on beat 3.")
@@ -113,7 +124,8 @@ fn expected_facts(board: Board) -> List<Text> {
       place_words(hand)
         + due_words(air, hand)
         + plain
-        + [place_words(hand)[1], "{next.beat}", "{next.beat + clubs - 1}"]
+        + [place_words(hand)[1]]
+        + Set.of(["{next.beat}", "{next.beat + clubs - 1}"]).keys()
     }
     :not_swapped(club) => {
       last = air.flights.first_where(flight => flight.club == club) else panic("it isn't in play")
