@@ -160,8 +160,8 @@ pub fn Game.screen(self) -> List<Text> {
   rehearsal = @board().rehearse()
   var lines: List<Text> = ["", "Puzzle {@level + 1} of {levels.all.size}: {level.title}"]
   lines += commentary.goal_lines(goal)
-  lines += ["Tip:  {level.tip}", ""]
-  lines += chart.draw(@board(), rehearsal, @palette)
+  if level.tip is some(tip) { lines.push("Tip:  {tip}") }
+  lines += [""] + chart.draw(@board(), rehearsal, @palette)
   lines += ["", commentary.tray_line(@board())]
   lines += commentary.verdict_lines(goal, rehearsal)
   match rehearsal.verdict {

@@ -228,7 +228,8 @@ test "the screen shows the open puzzle, and the rehearsal of its own board" {
   _ = typed(edit game, "puzzle {level + 1}")
   for board in plays.boards_of(level).first_items(60) {
     var expected: List<Text> = ["", "Puzzle {level + 1} of 11: {shown.title}"]
-    expected += commentary.goal_lines(goal) + ["Tip:  {shown.tip}", ""]
+    expected += commentary.goal_lines(goal)
+      + ["Tip:  {shown.tip else panic("a built-in puzzle has a tip")}", ""]
     expected += chart.draw(board, board.rehearse(), :plain) + ["", commentary.tray_line(board)]
     expected += commentary.verdict_lines(goal, board.rehearse())
     expect game.change_to(board).first_items(expected.size) == expected

@@ -4,7 +4,7 @@ import ./jugglers { Club, Pattern }
 import ./rehearsal { Goal }
 import ./throws { Throw }
 
-pub data Level { title: Text, tip: Text, puzzle: Puzzle }
+pub data Level { title: Text, tip: Text?, puzzle: Puzzle }
 
 const three_each = Pattern { ann: 3, ben: 3 }
 

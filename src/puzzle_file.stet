@@ -1,0 +1,179 @@
+// Reads the puzzles that a player has written, and refuses a file at its first fault.
+import ./air { Air }
+import ./board { Puzzle }
+import ./jugglers { Club, ClubCount, Pattern }
+import ./levels { Level }
+import ./rehearsal { Goal }
+import ./solver
+import ./throws { Throw }
+
+pub const max_bytes = 100_000
+pub const max_puzzles = 99  // This counts the built-in ones too.
+const max_title = 40
+const max_tip = 74
+const max_beats = 8
+const max_tray = 10
+
+pub type Refusal = unreadable | too_big | no_puzzles | too_many | at_line(number: Int, reason: Text)
+
+pub fn Refusal.line(self, file: Str) -> Text {
+  match self {
+    :unreadable => "Can't load {file}: it can't be read."
+    :too_big => "Can't load {file}: it's over {max_bytes.with_commas()} bytes."
+    :no_puzzles => "Can't load {file}: it has no puzzles."
+    :too_many => "Can't load {file}: there would be more than {max_puzzles} puzzles in all."
+    :at_line(number, reason) => "Can't load {file}, line {number}: {reason}."
+  }
+}
+
+pub data Entry { level: Level, solutions: Int }
+
+// `known` has the puzzles that the game already has. Fails with a Refusal.
+pub fn read(contents: [u8], known: [Level]) -> List<Entry> {
+  if contents.size > max_bytes { fail Refusal.too_big }
+  var reader = Reader.new(contents), entries = List<Entry>(), total = known.size
+  while reader.next() is some(first) {
+    if first.key != "title" { fail first.fault("a puzzle has to start with a title: line") }
+    title = first.words_to_show(max_title)
+    if levels.all.any(level => level.title == title) {
+      fail first.fault("a built-in puzzle has this title, so choose another")
+    }
+
+    if entries.any(entry => entry.level.title == title) {
+      fail first.fault("an earlier puzzle in this file has this title, so choose another")
+    }
+
+    if not known.any(level => level.title == title) { total += 1 }
+    if total > max_puzzles { fail Refusal.too_many }
+
+    tip = reader.next_if("tip")?.words_to_show(max_tip)
+    puzzle = reader.puzzle(first)
+    solutions = solver.solutions(puzzle).size
+    if solutions == 0 { fail first.fault("this puzzle has no solution") }
+    entries.push(Entry { level: Level { title, tip, puzzle }, solutions })
+  }
+
+  if entries.is_empty() { fail Refusal.no_puzzles }
+  entries
+}
+
+// The key is in lower case, and is empty if the line has no colon.
+type Line { number: Int, key: Text, value: Text }
+
+// The lines that have yet to be read, without the empty ones and the comments.
+type Reader { lines: Deque<Line> }
+
+fn Reader.new(contents: [u8]) -> Reader {
+  var lines = Deque<Line>()
+  text = contents.utf8_lossy()
+  for at, untrimmed in text.lines() {
+    line = untrimmed.trim()
+    if line.is_empty() or line.starts_with("#") { continue }
+    lines.push_back(match line.cut(':') {
+      (key, some(value)) => Line { number: at + 1, key: key.lower_ascii(), value: value.trim() }
+      (_, none) => Line { number: at + 1, key: "", value: line }
+    })
+  }
+
+  Reader { lines }
+}
+
+fn Reader.next(edit self) -> Line? { @lines.pop_front() }
+
+fn Reader.next_if(edit self, key: Str) -> Line? {
+  if @lines.first()?.key == key { @next() } else { none }
+}
+
+fn Reader.next_required(edit self, key: Str, title: Line) -> Line {
+  line = @next() else fail title.fault("the file ends before this puzzle's {key}: line")
+  if line.key != key { fail line.fault("this should be the puzzle's {key}: line") }
+  line
+}
+
+// Reads the lines that follow a title and its tip.
+fn Reader.puzzle(edit self, title: Line) -> Puzzle {
+  pattern = @next_required("clubs", title).pattern()
+  named = @next_required("swap", title).clubs(pattern)
+  anns = @next_required("ann", title).row()
+  ben_line = @next_required("ben", title)
+  bens = ben_line.row()
+  if bens.size != anns.size {
+    fail ben_line.fault("Ben's row needs {anns.size.with_noun("beat")}, to be as long as Ann's")
+  }
+
+  given = List.filled_by(2 * anns.size, turn => {
+    if turn % 2 == 0 { anns[turn / 2] } else { bens[turn / 2] }
+  })
+
+  if not given.has(none) {
+    fail ben_line.fault("one of the rows needs a blank, written as _")
+  }
+
+  Puzzle { goal: Goal { pattern, named }, given, supply: @next_required("tray", title).tray() }
+}
+
+// A reason never quotes the file, which may have come from anyone and may hold control characters.
+fn Line.fault(self, take reason: Text) -> Refusal { :at_line(@number, reason) }
+
+fn Line.words(self) -> List<Text> { @value.words().map(word => word.lower_ascii()) }
+
+fn Line.words_to_show(self, longest: Int) -> Text {
+  if not (1 <= @value.size <= longest and @value.bytes.all(byte => byte is ' '..='~')) {
+    fail @fault("a {@key} needs 1 to {longest} printable ASCII characters")
+  }
+
+  @value
+}
+
+fn Line.pattern(self) -> Pattern {
+  [some(ann), some(ben)] = @words().map(word => ClubCount.of(try word.parse_digits(10)))
+    else fail @fault("clubs needs Ann's count and then Ben's, each 1 to 4")
+
+  Pattern { ann, ben }
+}
+
+fn Line.clubs(self, pattern: Pattern) -> List<Club> {
+  in_play = Air.new(pattern).flights.map(flight => flight.club)
+  choices = in_play.map(club => club.name).join(", ")
+  var named = List<Club>()
+  for word in @words() {
+    club = in_play.first_where(club => club.name == word)
+      else fail @fault("swap can only name the clubs in play, which are {choices}")
+
+    if named.has(club) { fail @fault("swap can only name {club.name} once") }
+    named.push(club)
+  }
+
+  if named.is_empty() { fail @fault("swap needs one or more of {choices}") }
+  named
+}
+
+fn Line.row(self) -> List<Throw?> {
+  words = @words()
+  if not (1 <= words.size <= max_beats) { fail @fault("a row needs 1 to {max_beats} beats") }
+  var row = List<Throw?>()
+  for at, word in words {
+    entry = throws.parse(word)
+    if entry is none and word != "_" {
+      fail @fault("beat {at + 1} needs a throw, such as 3, 3p, 3s or 0, or _ for a blank")
+    }
+
+    row.push(entry)
+  }
+
+  row
+}
+
+fn Line.tray(self) -> List<Throw> {
+  words = @words()
+  if not (1 <= words.size <= max_tray) { fail @fault("the tray needs 1 to {max_tray} throws") }
+  var tray = List<Throw>()
+  for at, word in words {
+    throw = throws.parse(word)
+      else fail @fault("word {at + 1} of the tray needs to be a throw, such as 3, 3p, 3s or 0")
+
+    tray.push(throw)
+  }
+
+  tray
+}
