@@ -5,7 +5,8 @@ import ./chart
 import ./commands { Command }
 import ./commentary
 import ./jugglers { Hand }
-import ./levels
+import ./levels { Level }
+import ./puzzle_file { Entry }
 import ./solver
 import ./throws { Throw }
 
@@ -53,23 +54,29 @@ fn Attempt.new(puzzle: Puzzle) -> Attempt {
   Attempt { was_solved: board.rehearse().verdict is :won, board }
 }
 
-pub type Game { attempts: List<Attempt>, level: Size, palette: ColorSupport }
+pub type Game { levels: List<Level>, attempts: List<Attempt>, level: Size, palette: ColorSupport }
   where level < attempts.size
+  // The built-in levels come first, and never change.
+  claim levels.all.size <= @levels.size <= puzzle_file.max_puzzles
+    and every level in 0..levels.all.size { @levels[level] == levels.all[level] }
+
   // Each board is its own level's, so it keeps that level's goal, throws and supply.
-  claim @attempts.size == levels.all.size
-    and every level, attempt in @attempts { attempt.board.puzzle == levels.all[level].puzzle }
+  claim @attempts.size == @levels.size
+    and every level, attempt in @attempts { attempt.board.puzzle == @levels[level].puzzle }
 
   // A puzzle is marked as solved just when its board wins, and then stays marked.
   claim every method {
     every level, attempt in @attempts {
-      attempt.was_solved == (old @attempts[level].was_solved or attempt.board.wins())
+      attempt.was_solved
+        == (attempt.board.wins()
+          or (@still_has(level, old self) and old @attempts[level].was_solved))
     }
   }
 
-  // Only the open puzzle's throws and history ever change.
-  claim every method {
-    every level, attempt in @attempts { level == old @level or attempt == old @attempts[level] }
-  }
+spec fn Game.still_has(self, level: Int, before: Game) -> Bool {
+  0 <= level < min(@levels.size, before.levels.size)
+    and @levels[level].puzzle == before.levels[level].puzzle
+}
 
 pub fn Game.new(palette: ColorSupport) -> Game {
   claim every attempt in result.attempts {
@@ -77,13 +84,18 @@ pub fn Game.new(palette: ColorSupport) -> Game {
       and attempt.was_solved == attempt.board.wins()
   }
 
-  Game { attempts: levels.all.map(level => Attempt.new(level.puzzle)), level: 0, palette }
+  attempts = levels.all.map(level => Attempt.new(level.puzzle))
+  Game { levels: levels.all, attempts, level: 0, palette }
 }
 
 fn Game.board(self) -> read Board { @attempts[@level].board }
 
 // A command that's refused changes nothing.
 pub fn Game.respond(edit self, command: Command) -> List<Text> {
+  // Only the open puzzle's throws and history ever change.
+  claim @levels == old @levels
+  claim every level, attempt in @attempts { level == old @level or attempt == old @attempts[level] }
+
   @run(command) catch refusal {
     match refusal {
       board.Refusal(reason) => [commentary.refusal_line(reason, @board())]
@@ -137,16 +149,49 @@ fn Game.open(edit self, number: Int) -> List<Text> {
   @screen()
 }
 
+// Takes in a file's puzzles, and opens its first. Fails with a puzzle_file.Refusal.
+pub fn Game.load(edit self, contents: [u8]) -> List<Text> {
+  claim if fails { identical(self, old self) }
+
+  entries = puzzle_file.read(contents, @levels)
+  @add_all(entries) + @screen()
+}
+
+// Returns a line for each entry.
+fn Game.add_all(edit self, entries: [Entry]) -> List<Text> {
+  var lines = List<Text>()
+  for at, entry in entries {
+    level = @add(entry.level)
+    if at == 0 { @level = level }
+    lines.push(loaded_line(level + 1, entry))
+  }
+
+  lines
+}
+
+// Replaces the level that has this title, or else adds it at the end. Returns its position.
+fn Game.add(edit self, take added: Level) -> Size {
+  level = @levels.find_where(known => known.title == added.title) else {
+    @attempts.push(Attempt.new(added.puzzle))
+    @levels.push(added)
+    return @levels.size - 1
+  }
+
+  if added.puzzle != @levels[level].puzzle { @attempts[level] = Attempt.new(added.puzzle) }
+  @levels[level] = added
+  level
+}
+
 fn Game.list(self) -> List<Text> {
   claim result.size == @attempts.size and every level, attempt in @attempts {
-    title = levels.all[level].title
+    title = @levels[level].title
     result[level].ends_with(if attempt.was_solved { "{title} (solved)" } else { title })
   }
 
   List.filled_by(@attempts.size, level => {
     cursor = if level == @level { ">" } else { " " }
     solved = if @attempts[level].was_solved { " (solved)" } else { "" }
-    "{cursor}{"{level + 1}".pad_start(3)}  {levels.all[level].title}{solved}"
+    "{cursor}{"{level + 1}".pad_start(3)}  {@levels[level].title}{solved}"
   })
 }
 
@@ -155,10 +200,10 @@ pub fn Game.screen(self) -> List<Text> {
   claim (result[result.size - 1] == bow)
     == (@board().wins() and every attempt in @attempts { attempt.was_solved })
 
-  level = levels.all[@level]
+  level = @levels[@level]
   goal = @board().puzzle.goal
   rehearsal = @board().rehearse()
-  var lines: List<Text> = ["", "Puzzle {@level + 1} of {levels.all.size}: {level.title}"]
+  var lines: List<Text> = ["", "Puzzle {@level + 1} of {@levels.size}: {level.title}"]
   lines += commentary.goal_lines(goal)
   if level.tip is some(tip) { lines.push("Tip:  {tip}") }
   lines += [""] + chart.draw(@board(), rehearsal, @palette)
@@ -196,6 +241,11 @@ fn filled(take board: Board, throws: [Throw]) -> Board {
 fn with_entry(take board: Board, hand: Hand, entry: Throw?) -> Board {
   board.set(hand, entry)
   board
+}
+
+fn loaded_line(number: Int, entry: Entry) -> Text {
+  noun = if entry.solutions == 1 { "solution" } else { "solutions" }
+  "Loaded puzzle {number}: {entry.level.title} ({entry.solutions} {noun})"
 }
 
 fn too_many_line(blanks: Int) -> Text {

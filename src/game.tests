@@ -247,3 +247,101 @@ test "a line with too many throws is told how many blanks there are" {
   _ = typed(edit game, "puzzle 5")
   expect typed(edit game, "1 3 3p 3s 4") == ["That's too many throws for 4 blanks."]
 }
+
+// Small puzzles that differ in one line each, and how each is won.
+table Draft | body: Str | winning: Str {
+  plain     | "clubs: 3 3\nswap: red lime\nann: _ 3\nben: 3 _\ntray: 2p 3 4p" | "4p 2p"
+  new_tray  | "clubs: 3 3\nswap: red lime\nann: _ 3\nben: 3 _\ntray: 2p 4p 3" | "4p 2p"
+  new_swap  | "clubs: 3 3\nswap: red\nann: _ 3\nben: 3 _\ntray: 2p 3 4p" | "4p 2p"
+  new_row   | "clubs: 3 3\nswap: red lime\nann: _ _\nben: 3 _\ntray: 2p 3 4p" | "4p 3 2p"
+  hopeless  | "clubs: 3 3\nswap: red lime\nann: _ 3\nben: 3 _\ntray: 3" | ""
+}
+
+type Name = one | two | three
+data Written { name: Name, has_tip: Bool, draft: Draft }
+
+fn Written.text(self) -> Text {
+  "title: {@name.name}\n{if @has_tip { "tip: Look.\n" } else { "" }}{@draft.body}\n"
+}
+
+type Step = load(Written, Written?) | win(Name) | clear(Name) | undo(Name)
+
+// What the model knows of a loaded puzzle: whether its blanks were filled, at each point in its
+// history.
+data Shelved { written: Written, history: List<Bool> = [false], was_solved: Bool = false }
+
+fn load_both(edit game: Game, edit shelf: List<Shelved>, file: [Written]) {
+  text = file.map(written => written.text()).join("")
+  if file.any(written => written.draft is :hopeless)
+      or Set.of(file.map(written => written.name)).size < file.size {
+    before = game
+    expect game.load(text) fails puzzle_file.Refusal.at_line(_, _)
+    expect game == before
+    return
+  }
+
+  lines = game.load(text)
+  for at, written in file {
+    if not shelf.any(kept => kept.written.name == written.name) { shelf.push(Shelved { written }) }
+    place = shelf.find_where(kept => kept.written.name == written.name) else panic("it's there")
+    if shelf[place].written.draft != written.draft { shelf[place] = Shelved { written } }
+    shelf[place].written = written
+    expect lines[at] == "Loaded puzzle {12 + place}: {written.name.name} (1 solution)"
+    if at == 0 {
+      expect lines[file.size + 1].starts_with("Puzzle {12 + place} of")
+    }
+  }
+
+  expect lines[file.size..] == typed(edit game, "show")
+}
+
+fn play_both(edit game: Game, edit shelf: List<Shelved>, name: Name, step: Step) {
+  place = shelf.find_where(kept => kept.written.name == name) else return
+  edit kept = shelf[place]
+  _ = typed(edit game, "puzzle {12 + place}")
+  if step is :undo(_) {
+    expect (typed(edit game, "undo") == ["There's nothing to undo."]) == (kept.history.size == 1)
+    if kept.history.size > 1 { _ = kept.history.pop() }
+    return
+  }
+
+  is_filled = step is :win(_)
+  _ = typed(edit game, if is_filled { kept.written.draft.winning } else { "clear" })
+  if kept.history.last() != is_filled { kept.history.push(is_filled) }
+  if is_filled { kept.was_solved = true }
+}
+
+test "loading and loading again agree with a plain model" (steps: List<Step>) {
+  var game = Game.new(:plain), shelf = List<Shelved>()
+  _ = typed(edit game, "3p")
+  built_in = game.attempts
+  for step in steps {
+    match step {
+      :load(first, second) =>
+        load_both(edit game, edit shelf, [some(first), second].filter_map(each => each))
+      :win(name) | :clear(name) | :undo(name) => play_both(edit game, edit shelf, name, step)
+    }
+
+    expect game.attempts[..11] == built_in
+    listed = typed(edit game, "list")
+    expect listed.size == 11 + shelf.size
+    for place, kept in shelf {
+      screen = typed(edit game, "puzzle {12 + place}")
+      expect screen[1] == "Puzzle {12 + place} of {listed.size}: {kept.written.name.name}"
+      expect screen.has("Tip:  Look.") == kept.written.has_tip
+      expect screen.any(line => line.starts_with("Solved!")) == kept.history.last()
+      expect listed[11 + place].ends_with("(solved)") == kept.was_solved
+    }
+  }
+}
+
+test "a loaded puzzle counts toward the bow" {
+  var game = Game.new(:plain)
+  _ = game.load(Written { name: :one, has_tip: false, draft: :plain }.text())
+  for level in 0..levels.all.size { expect not solve(edit game, level).has(bow) }
+  _ = typed(edit game, "next")
+  expect typed(edit game, "4p 2p").last() == bow
+
+  _ = game.load(Written { name: :one, has_tip: false, draft: :new_tray }.text())
+  expect not typed(edit game, "puzzle 1").has(bow)
+}
