@@ -15,6 +15,13 @@ pub type Command =
   | help
   | quit
 
+// Reads `load FILE`. It isn't a Command, since it needs a file and not just the game.
+pub fn file_to_load(line: Str) -> Str? {
+  word = try line.words().first()
+  file = line.trim()[word.size..].trim()
+  if word.equals_no_case_ascii("load") and not file.is_empty() { file } else { none }
+}
+
 pub fn parse(line: Str) -> Command? {
   lowered = line.lower_ascii()
   words = lowered.words().list()

@@ -7,6 +7,15 @@ test parse {
   "clear A2" => :set(Hand { juggler: :ann, beat: 2 }, none)
 }
 
+test file_to_load {
+  "load a.txt"              => "a.txt"
+  " LOAD\t My  Pack.txt \r" => "My  Pack.txt"
+  "load load"               => "load"
+  "load "                   => none
+  "loader a.txt"            => none
+  ""                        => none
+}
+
 test "anything else isn't a command" {
   expect parse(
     each(

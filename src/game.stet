@@ -37,7 +37,20 @@ const help = """
     next       go on to the next puzzle
     list       list the puzzles, and puzzle 5 opens the fifth
     show       draw the puzzle again
+    load FILE  add the puzzles in a file, and open its first
     quit       leave
+
+  A file has one or more puzzles. Each has these lines, in this order:
+    title: Swap Shop        1 to 40 printable ASCII characters
+    tip: One pass is fast.  1 to 74 of them, or leave this line out
+    clubs: 3 3              how many Ann has, then Ben, each 1 to 4
+    swap: red lime          the clubs that have to change owners
+    ann: _ 3                1 to 8 beats, where _ is a blank
+    ben: 3 _                as many beats, with a blank in at least one row
+    tray: 2p 3 3p 4p        1 to 10 throws
+  Ann's clubs are red, gold, pink and rust, and Ben's blue, lime, teal and plum.
+  Empty lines, and lines that start with #, are skipped. Every puzzle needs a
+  solution. Loading a title again replaces that puzzle, and nothing is saved.
   """
 
 const bow = "That's every puzzle. Ann and Ben take a bow, with each other's clubs."

@@ -1,9 +1,11 @@
 // Reads the player's lines from standard input, and prints the game's answers.
 import cli
 import io
+import system
 import terminal
 import ./commands
 import ./game { Game }
+import ./puzzle_file { Refusal }
 
 // A timing puzzle about two jugglers. Start it, and type help for the rules.
 data Options {}
@@ -16,8 +18,21 @@ fn print_lines(lines: [Text]) {
   for line in lines { Console.print(line) }
 }
 
+// The player types the name, so it may be any file that they can read.
+fn read_named_file(file: Str) -> List<u8> {
+  io.read(system.any_path(file), max_bytes: puzzle_file.max_bytes) catch e {
+    fail if e.reason is :too_large { Refusal.too_big } else { Refusal.unreadable }
+  }
+}
+
 fn answer(edit game: Game, line: [u8]) {
-  command = commands.parse(line.utf8_lossy()) else {
+  text = line.utf8_lossy()
+  if commands.file_to_load(text) is some(file) {
+    print_lines(game.load(read_named_file(file)) catch refusal { [refusal.line(file)] })
+    return
+  }
+
+  command = commands.parse(text) else {
     Console.print("That isn't a throw or a command. Type help to see them.")
     return
   }

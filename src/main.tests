@@ -1,5 +1,5 @@
 // These tests run the real main on a simulated machine.
-import server/scenarios { becomes_true, run_command, start_command }
+import server/scenarios { becomes_true, run_command, start_command, write_file }
 
 const lost = """
   Not steady: on beat 4, Ann's left hand would catch red and blue.
@@ -134,5 +134,39 @@ test "clubs are in color on a terminal, and the columns stay lined up" with scen
     expect shown_on_terminal("TERM=xterm").contains("\u{1b}[91mred  to Ben _A\u{1b}[0m")
     expect not shown_on_terminal("TERM=xterm NO_COLOR=1").contains("\u{1b}")
     expect not played("").contains("\u{1b}")
+  })
+}
+
+const swap_shop = """
+  title: Swap Shop
+  tip: One pass is fast.
+  clubs: 3 3
+  swap: red lime
+  ann: _ 3
+  ben: 3 _
+  tray: 2p 3 3p 4p
+
+  """
+
+test "a file that can't be read, or is too big, is refused" with scenarios {
+  with_game(() => {
+    write_file("pack/full.txt", swap_shop.pad_end(100_000))
+    write_file("pack/over.txt", swap_shop.pad_end(100_001))
+    expect played("load pack/full.txt\n").contains("\nLoaded puzzle 12: Swap Shop (1 solution)\n")
+    expect last_line("load pack/over.txt\n") == "Can't load pack/over.txt: it's over 100,000 bytes."
+    for file in ["pack", "pack/Full.txt", "a\0b"] {
+      expect last_line("load {file}\n") == "Can't load {file}: it can't be read."
+    }
+
+    expect last_line("load\n") == "That isn't a throw or a command. Type help to see them."
+  })
+}
+
+test "the puzzle that help shows can be loaded" with scenarios {
+  with_game(() => {
+    shown = played("help\n").lines()
+    first = shown.find_where(line => line.contains("title:")) else panic("help has no example")
+    write_file("help.txt", shown[first..first + 7].map(line => line[..26]).join("\n"))
+    expect played("load help.txt\n").contains("\nLoaded puzzle 12: Swap Shop (1 solution)\n")
   })
 }
