@@ -170,3 +170,379 @@ test "the puzzle that help shows can be loaded" with scenarios {
     expect played("load help.txt\n").contains("\nLoaded puzzle 12: Swap Shop (1 solution)\n")
   })
 }
+
+// What the game says after its opening screen, apart from the empty lines, goals and charts.
+fn told(input: Str) -> Text {
+  var lines = List<Text>(), is_left_out = false
+  for line in played(input).trim_prefix(played("")).lines() {
+    if line.is_empty() or line.starts_with("Tip:") or line.starts_with("Tray:") {
+      is_left_out = false
+    }
+
+    if line.starts_with("Goal:") or line.starts_with("Beat ") or line.starts_with("red ") {
+      is_left_out = true
+    }
+
+    if not is_left_out and not line.is_empty() { lines.push(line) }
+  }
+
+  lines.join("\n")
+}
+
+test "a file's puzzles are numbered, and its first is opened" with scenarios {
+  with_game(() => {
+    file = """
+      # Two for a start
+
+      title: Swap Shop
+      tip: One pass is fast.
+      clubs: 3 3
+      swap: red lime
+      ann: _ 3
+      ben: 3 _
+      tray: 2p 3 3p 4p
+
+      title: Open House
+      CLUBS: 3 3
+      swap:  Red
+      ann: _ _
+      ben: _ _
+      tray: 2p 3 3 3p 3p 4p
+      """
+    write_file("My Pack.txt", file)
+    expect told("LOAD My Pack.txt\n4p 2p\nnext\nlist\n") == """
+      Loaded puzzle 12: Swap Shop (1 solution)
+      Loaded puzzle 13: Open House (4 solutions)
+      Puzzle 12 of 13: Swap Shop
+      Tip:  One pass is fast.
+      Tray: 2p  3  3p  4p
+      Next blank, a1: on beat 1, Ann's right hand catches red.
+      Puzzle 12 of 13: Swap Shop
+      Tip:  One pass is fast.
+      Tray: 3  3p
+      Solved! The clubs have changed owners, and both jugglers are steady.
+      Type next for the next puzzle.
+      Puzzle 13 of 13: Open House
+      Tray: 2p  3  3  3p  3p  4p
+      Next blank, a1: on beat 1, Ann's right hand catches red.
+         1  Fair Trade
+         2  Second Chance
+         3  Fast and Slow
+         4  Mind the Gap
+         5  Stealing the Red Club
+         6  Tit for Tat
+         7  The Apprentice
+         8  Two for Two
+         9  Seven Up
+        10  Clean Sweep
+        11  Grand Larceny
+        12  Swap Shop (solved)
+      > 13  Open House
+      """
+  })
+}
+
+test "hints respect every solution, and any of them wins" with scenarios {
+  with_game(() => {
+    file = """
+      title: Open House
+      clubs: 3 3
+      swap: red
+      ann: _ _
+      ben: _ _
+      tray: 2p 3 3 3p 3p 4p
+      """
+    write_file("open.txt", file)
+    expect told("load open.txt\n3p 3p\nhint\nclear\n4p 3\nhint\n3 2p\n") == """
+      Loaded puzzle 12: Open House (4 solutions)
+      Puzzle 12 of 12: Open House
+      Tray: 2p  3  3  3p  3p  4p
+      Next blank, a1: on beat 1, Ann's right hand catches red.
+      Puzzle 12 of 12: Open House
+      Tray: 2p  3  3  4p
+      Next blank, a2: on beat 2, Ann's left hand catches gold.
+      Hint: type a2 3
+      Puzzle 12 of 12: Open House
+      Tray: 2p  3  3  3p  3p  4p
+      Next blank, a1: on beat 1, Ann's right hand catches red.
+      Puzzle 12 of 12: Open House
+      Tray: 2p  3  3p  3p
+      Next blank, a2: on beat 2, Ann's left hand catches gold.
+      Hint: type a2 3
+      Puzzle 12 of 12: Open House
+      Tray: 3p  3p
+      Solved! The clubs have changed owners, and both jugglers are steady.
+      Type list to see which puzzles are left.
+      """
+  })
+}
+
+test "a refused load changes nothing" with scenarios {
+  with_game(() => {
+    file = """
+      title: Open House
+      clubs: 3 3
+      swap: red
+      ann: _ _
+      ben: _ _
+      tray: 2p 3 3 3p 3p 4p
+
+      # No pass here lands in time.
+      title: Swap Shop
+      tip: One pass is fast.
+      clubs: 3 3
+      swap: red lime
+      ann: _ 3
+      ben: 3 _
+      tray: 3 3p 3p 4p
+      """
+    write_file("bad.txt", file)
+    expect told("3p\nload bad.txt\nload missing.txt\nlist\n3p\n") == """
+      Puzzle 1 of 11: Fair Trade
+      Tip:  A 3 lands three beats later. With a p, it's the partner who catches it.
+      Tray: 3  3p  4p
+      Next blank, b1: on beat 1, Ben's right hand catches blue.
+      Can't load bad.txt, line 9: this puzzle has no solution.
+      Can't load missing.txt: it can't be read.
+      >  1  Fair Trade
+         2  Second Chance
+         3  Fast and Slow
+         4  Mind the Gap
+         5  Stealing the Red Club
+         6  Tit for Tat
+         7  The Apprentice
+         8  Two for Two
+         9  Seven Up
+        10  Clean Sweep
+        11  Grand Larceny
+      Puzzle 1 of 11: Fair Trade
+      Tip:  A 3 lands three beats later. With a p, it's the partner who catches it.
+      Tray: 3  4p
+      Solved! The clubs have changed owners, and both jugglers are steady.
+      Type next for the next puzzle.
+      """
+  })
+}
+
+test "a puzzle that's loaded again keeps its play only if it's the same" with scenarios {
+  with_game(() => {
+    write_file("a.txt", swap_shop)
+    file_b = """
+      title: Open House
+      clubs: 3 3
+      swap: red
+      ann: _ _
+      ben: _ _
+      tray: 2p 3 3 3p 3p 4p
+      title: Swap Shop
+      tip: One pass is slow.
+      clubs: 3 3
+      swap: red lime
+      ann: _ 3
+      ben: 3 _
+      tray: 2p 3 3p 4p
+      """
+    write_file("b.txt", file_b)
+    file_c = """
+      title: Swap Shop
+      tip: One pass is fast.
+      clubs: 3 3
+      swap: red lime
+      ann: _ 3
+      ben: 3 _
+      tray: 2p 4 4p
+      """
+    write_file("c.txt", file_c)
+    expect told("load a.txt\n4p 2p\nload b.txt\npuzzle 12\nundo\nlist\nload c.txt\nundo\nlist\n")
+      == """
+        Loaded puzzle 12: Swap Shop (1 solution)
+        Puzzle 12 of 12: Swap Shop
+        Tip:  One pass is fast.
+        Tray: 2p  3  3p  4p
+        Next blank, a1: on beat 1, Ann's right hand catches red.
+        Puzzle 12 of 12: Swap Shop
+        Tip:  One pass is fast.
+        Tray: 3  3p
+        Solved! The clubs have changed owners, and both jugglers are steady.
+        Type list to see which puzzles are left.
+        Loaded puzzle 13: Open House (4 solutions)
+        Loaded puzzle 12: Swap Shop (1 solution)
+        Puzzle 13 of 13: Open House
+        Tray: 2p  3  3  3p  3p  4p
+        Next blank, a1: on beat 1, Ann's right hand catches red.
+        Puzzle 12 of 13: Swap Shop
+        Tip:  One pass is slow.
+        Tray: 3  3p
+        Solved! The clubs have changed owners, and both jugglers are steady.
+        Type next for the next puzzle.
+        Puzzle 12 of 13: Swap Shop
+        Tip:  One pass is slow.
+        Tray: 2p  3  3p  4p
+        Next blank, a1: on beat 1, Ann's right hand catches red.
+           1  Fair Trade
+           2  Second Chance
+           3  Fast and Slow
+           4  Mind the Gap
+           5  Stealing the Red Club
+           6  Tit for Tat
+           7  The Apprentice
+           8  Two for Two
+           9  Seven Up
+          10  Clean Sweep
+          11  Grand Larceny
+        > 12  Swap Shop (solved)
+          13  Open House
+        Loaded puzzle 12: Swap Shop (1 solution)
+        Puzzle 12 of 13: Swap Shop
+        Tip:  One pass is fast.
+        Tray: 2p  4  4p
+        Next blank, a1: on beat 1, Ann's right hand catches red.
+        There's nothing to undo.
+           1  Fair Trade
+           2  Second Chance
+           3  Fast and Slow
+           4  Mind the Gap
+           5  Stealing the Red Club
+           6  Tit for Tat
+           7  The Apprentice
+           8  Two for Two
+           9  Seven Up
+          10  Clean Sweep
+          11  Grand Larceny
+        > 12  Swap Shop
+          13  Open House
+        """
+  })
+}
+
+test "a stray club is blamed past its juggler's steady beats" with scenarios {
+  with_game(() => {
+    file = """
+      title: Lopsided
+      clubs: 4 2
+      swap: red
+      ann: _
+      ben: _
+      tray: 2 2p 3p 4p
+      """
+    write_file("uneven.txt", file)
+    expect told("load uneven.txt\n3p 2\nclear\n2p 4p\n") == """
+      Loaded puzzle 12: Lopsided (1 solution)
+      Puzzle 12 of 12: Lopsided
+      Tray: 2  2p  3p  4p
+      Next blank, a1: on beat 1, Ann's right hand catches red.
+      Puzzle 12 of 12: Lopsided
+      Tray: 2p  4p
+      Not steady: on beat 4, Ben's left hand would catch red and a plain 2.
+      Ben needs exactly one club on each of beats 2 to 3, and none later.
+      Type undo or clear to try again, or hint if you're stuck.
+      Puzzle 12 of 12: Lopsided
+      Tray: 2  2p  3p  4p
+      Next blank, a1: on beat 1, Ann's right hand catches red.
+      Puzzle 12 of 12: Lopsided
+      Tray: 2  3p
+      Solved! The clubs have changed owners, and both jugglers are steady.
+      Type list to see which puzzles are left.
+      """
+    screen = """
+      Goal: Ben gets red.
+            Ann ends steady with 4 clubs, and Ben with 2.
+
+      Beat         1  | 2    3    4    5
+      Hand         R  | L    R    L    R
+      Ann catches red |gold pink rust  .
+          throws  [3p]|
+      Ben catches blue|lime blue red   .
+          throws  [2 ]|
+                                 ^^^^
+
+      red  to Ben _A_..--------.._B
+      gold        ''--._A
+      pink        '''''''--._A
+      rust        -'''''''''''--._A
+      blue        _B_...-..._B
+      lime        .-..._B
+
+      Tray: 2p  4p
+      """
+    expect played("load uneven.txt\n3p 2\n").contains(screen)
+  })
+}
+
+test "with one club each, a 1 can't be stolen as it's thrown" with scenarios {
+  with_game(() => {
+    file = """
+      title: One Each
+      clubs: 1 1
+      swap: red blue
+      ann: 1 _ _
+      ben: 2 _ _
+      tray: 0 0 1 1p 1s 2p 3p
+      """
+    write_file("one.txt", file)
+    expect told("load one.txt\n1 1s\nclear\n3p 0 0 1p\na2 2p\n") == """
+      Loaded puzzle 12: One Each (1 solution)
+      Puzzle 12 of 12: One Each
+      Tray: 0  0  1  1p  1s  2p  3p
+      Next blank, a2: on beat 2, Ann's left hand catches red.
+      Puzzle 12 of 12: One Each
+      Tray: 0  0  1p  2p  3p
+      Failed steal on beat 2: Ben's left hand can't take red as it's thrown.
+      Type undo or clear to try again, or hint if you're stuck.
+      Puzzle 12 of 12: One Each
+      Tray: 0  0  1  1p  1s  2p  3p
+      Next blank, a2: on beat 2, Ann's left hand catches red.
+      Puzzle 12 of 12: One Each
+      Tray: 1  1s  2p
+      Not steady: on beat 4, Ben's left hand would be empty.
+      Ben needs exactly one club on beat 4.
+      Type undo or clear to try again, or hint if you're stuck.
+      Puzzle 12 of 12: One Each
+      Tray: 1  1s  3p
+      Solved! The clubs have changed owners, and both jugglers are steady.
+      Type list to see which puzzles are left.
+      """
+    screen = """
+      Goal: Ben gets red. Ann gets blue.
+            Ann ends steady with 1 club, and Ben with 1.
+
+      Beat         1    2    3  | 4
+      Hand         R    L    R  | L
+      Ann catches red  red  red | .
+          throws   1   [1 ] [??]|
+      Ben catches blue  .   blue| .
+          throws   2   [1s] [  ]|
+                       ^^^^
+
+      red  to Ben _A____A____A
+      blue to Ann _B_...-..._B
+
+      Tray: 0  0  1p  2p  3p
+      """
+    expect played("load one.txt\n1 1s\n").contains(screen)
+  })
+}
+
+test "ten blanks and ten different throws have their solutions counted" with scenarios {
+  with_game(() => {
+    file = """
+      title: Anything Goes
+      clubs: 4 4
+      swap: red
+      ann: _ _ _ _ _
+      ben: _ _ _ _ _
+      tray: 1 2p 3 3p 4 4p 5 5p 6 7
+      """
+    write_file("big.txt", file)
+    expect told("load big.txt\n7 6 5p\n") == """
+      Loaded puzzle 12: Anything Goes (158 solutions)
+      Puzzle 12 of 12: Anything Goes
+      Tray: 1  2p  3  3p  4  4p  5  5p  6  7
+      Next blank, a1: on beat 1, Ann's right hand catches red.
+      Puzzle 12 of 12: Anything Goes
+      Tray: 1  2p  3  3p  4  4p  5
+      Next blank, b2: on beat 2, Ben's left hand catches lime.
+      Look out: gold and blue are due in Ben's right hand on beat 7.
+      """
+  })
+}
