@@ -345,3 +345,8 @@ test "a loaded puzzle counts toward the bow" {
   _ = game.load(Written { name: :one, has_tip: false, draft: :new_tray }.text())
   expect not typed(edit game, "puzzle 1").has(bow)
 }
+
+test "a large count of solutions has no commas" {
+  expect loaded_line(12, Entry { level: levels.all[0], solutions: 1200 })
+    == "Loaded puzzle 12: Fair Trade (1200 solutions)"
+}

@@ -1,6 +1,7 @@
 // The boards that a player can reach, for tests that try them all.
 import random
 import ./board { Board, Puzzle }
+import ./jugglers { Pattern }
 import ./levels
 import ./rehearsal { Goal }
 import ./throws { Throw }
@@ -42,4 +43,22 @@ pub fn random_boards(goal: Goal, seed: u32) -> List<Board> {
   }
 
   boards
+}
+
+// Cuts a puzzle out of a winning routine, so that it's sure to have a solution.
+pub fn random_puzzle(pattern: Pattern, edit rng: random.Rng) -> Puzzle? {
+  boards = random_boards(Goal { pattern, named: [] }, u32(rng.below(1_000_000)))
+  won = try rng.choice(boards.filter(board => board.rehearse().verdict is :won))
+  crossed =
+    won.rehearse().air.flights.filter(flight => flight.to.juggler != flight.club.first_owner)
+  var named = crossed.map(flight => flight.club), given = won.routine, supply = List<Throw>()
+  if named.is_empty() { return none }
+  for _ in 0..rng.between(1, 6) {
+    if given[rng.below(given.size)].take() is some(throw) { supply.push(throw) }
+  }
+
+  for _ in 0..rng.below(5) { supply.push(random_throw(edit rng)) }
+  rng.shuffle(edit supply)
+  rng.shuffle(edit named)
+  Puzzle { goal: Goal { pattern, named }, given, supply }
 }

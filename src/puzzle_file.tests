@@ -114,24 +114,6 @@ test "there may be 99 puzzles, and one that replaces another isn't counted again
   expect outcome(numbered(99, 100), known) == too_many
 }
 
-// Cuts a puzzle out of a winning routine, so that it's sure to have a solution.
-fn random_puzzle(pattern: Pattern, edit rng: random.Rng) -> Puzzle? {
-  boards = plays.random_boards(Goal { pattern, named: [] }, u32(rng.below(1_000_000)))
-  won = try rng.choice(boards.filter(board => board.rehearse().verdict is :won))
-  crossed =
-    won.rehearse().air.flights.filter(flight => flight.to.juggler != flight.club.first_owner)
-  var named = crossed.map(flight => flight.club), given = won.routine, supply = List<Throw>()
-  if named.is_empty() { return none }
-  for _ in 0..rng.between(1, 6) {
-    if given[rng.below(given.size)].take() is some(throw) { supply.push(throw) }
-  }
-
-  for _ in 0..rng.below(5) { supply.push(plays.random_throw(edit rng)) }
-  rng.shuffle(edit supply)
-  rng.shuffle(edit named)
-  Puzzle { goal: Goal { pattern, named }, given, supply }
-}
-
 fn random_text(longest: Int, edit rng: random.Rng) -> Text {
   var text = ""
   for _ in 0..rng.between(1, longest) { text.push(u8(rng.between(32, 126))) }
@@ -168,7 +150,7 @@ fn written(level: Level, edit rng: random.Rng) -> Text {
 test "puzzles read back just as they were written" (patterns: [Pattern; 3], seed: u32) {
   var rng = random.new(seed), wanted = List<Level>(), text = ""
   for at, pattern in patterns {
-    puzzle = random_puzzle(pattern, edit rng) else levels.all[rng.below(5)].puzzle
+    puzzle = plays.random_puzzle(pattern, edit rng) else levels.all[rng.below(5)].puzzle
     tip = if rng.below(2) == 0 { some(random_text(74, edit rng)) } else { none }
     level = Level { title: "{at}{random_text(39, edit rng)}", tip, puzzle }
     text.add(written(level, edit rng))

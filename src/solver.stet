@@ -1,6 +1,5 @@
 // Finds the winning ways to fill a puzzle's blanks.
-part proofs/solver
-
+import ./air { Air }
 import ./board { Board, Puzzle, fills, filling_adds_uses }
 import ./jugglers { Club, Hand, Pattern }
 import ./rulebook
@@ -72,60 +71,44 @@ pub fn solutions(puzzle: Puzzle) -> List<Board> {
     if solves(answer, puzzle) { result.has(answer) }
   }
 
-  completions(Board.new(puzzle))
+  completions(Board.new(puzzle), Air.new(puzzle.goal.pattern), Set.of(puzzle.supply).keys())
 }
 
-// Fills the blanks in reading order, and gives up on a board as soon as it has a fault.
-fn completions(board: Board) -> List<Board> {
-  claim every answer in result { completes(answer, board) }
-  claim every answer: Board {
-    if completes(answer, board) { result.has(answer) }
+// Fills the blanks in reading order, going on from `air`, where the throws so far have left the
+// clubs. `kinds` has each of the supply's throws once.
+fn completions(board: Board, air: Air, kinds: [Throw]) -> List<Board> {
+  if air.turn == board.routine.size {
+    return if board.rehearse().verdict is :won { [copy board] } else { [] }
   }
 
-  rehearsal = board.rehearse()
-  prove every answer: Board {
-    if completes(answer, board) { rehearsal.verdict is :waiting or answer == board }
-  } by {
-    same_start_same_legality(
-      board.puzzle.goal.pattern, board.routine, answer.routine, rehearsal.air.turn,
-    )
-  }
-
-  if rehearsal.verdict is :won { return [board] }
-  if rehearsal.verdict is not :waiting { return [] }
-
-  spec blank = rehearsal.air.turn
-  prove every answer: Board {
-    if completes(answer, board) {
-      answer.routine[blank] is some(throw) and board.remaining(throw) > 0
-    }
-  } by {
-    if answer.routine[blank] is some(throw) {
-      filling_adds_uses(board.routine.with_item_at(blank, throw), answer.routine)
-    }
+  if board.routine[air.turn] is some(given) {
+    next = hopeful_air(board.puzzle, air, given) else return []
+    return completions(board, next, kinds)
   }
 
   var found = List<Board>()
-  tray = board.tray()
-  choices = Set.of(tray).keys()
-  prove every throw: Throw {
-    if board.remaining(throw) > 0 { tray.has(throw) }
-  }
-
-  prove every throw in tray { choices.has(throw) }
-  for tried, throw in choices {
-    // All that's found is a solution, and no solution with a throw that's been tried is missing.
-    invariant every answer in found { completes(answer, board) }
-    invariant every answer: Board {
-      if completes(answer, board) and answer.routine[blank] is some(needed) {
-        if choices[..tried].has(needed) { found.has(answer) }
-      }
-    }
-
-    var filled = board
-    filled.set(rehearsal.air.hand(), throw) catch _ { panic("a blank takes any throw in the tray") }
-    found.append(completions(filled))
+  for throw in kinds {
+    if board.remaining(throw) <= 0 { continue }
+    next = hopeful_air(board.puzzle, copy air, throw) else continue
+    var filled = copy board
+    filled.set(air.hand(), throw) catch _ { panic("a blank takes any throw in the tray") }
+    found.append(completions(filled, next, kinds))
   }
 
   found
+}
+
+// The air after one more throw, or none if that's illegal or leaves no way to win.
+fn hopeful_air(puzzle: Puzzle, take air: Air, throw: Throw) -> Air? {
+  started = air.play(throw) catch _ { return none }
+  if started is some(flight) and is_doomed(flight.to, puzzle, air) { return none }
+  air
+}
+
+// Ten throws have millions of orders, so the search can't wait for a bad landing to happen. No club
+// may land past the steady beats, and two that are due together can't be parted, since a steal
+// would take both. The exception is a 1, which can't be stolen.
+fn is_doomed(hand: Hand, puzzle: Puzzle, air: Air) -> Bool {
+  hand.beat > puzzle.beats() + puzzle.goal.pattern.clubs_of(hand.juggler)
+    or air.flights.count(flight => flight.to == hand and flight.from.beat < hand.beat - 1) > 1
 }

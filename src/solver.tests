@@ -1,6 +1,7 @@
 import random
 import ./jugglers { Pattern }
 import ./levels
+import ./plays
 import ./rehearsal
 
 // Tries every order of the supply, with no board and no pruning.
@@ -27,6 +28,19 @@ test "the solver finds each solution once, as brute force does" {
   expect Set.of(found) == brute_force(puzzle, puzzle.given, puzzle.supply)
 }
 
+test "the solver agrees with brute force on players' puzzles" (pattern: Pattern, seed: u32) {
+  var rng = random.new(seed)
+  puzzle = plays.random_puzzle(pattern, edit rng) else return
+  found = solutions(puzzle).map(board => board.routine)
+  expect Set.of(found).size == found.size
+  expect Set.of(found) == brute_force(puzzle, puzzle.given, puzzle.supply)
+}
+
+test "the solver keeps a 1 that would collide, if a steal takes the other club" {
+  puzzle = levels.puzzle(Pattern { ann: 1, ben: 1 }, [:red], "1 _ 1p", "2p _ 1p", "1 1s")
+  expect solutions(puzzle).size == 1
+}
+
 test "a puzzle may have no solution" {
   expect solutions(levels.puzzle(Pattern { ann: 3, ben: 3 }, [:red], "_", "_", "3 3p")).is_empty()
 }
@@ -42,7 +56,16 @@ test "a puzzle with no solution has no hint" {
 
 test "following the hints wins, whatever is in the blanks" (seed: u32) {
   var rng = random.new(seed)
-  var board = Board.new(levels.all[rng.below(levels.all.size)].puzzle)
+  expect_hints_to_win(levels.all[rng.below(levels.all.size)].puzzle, edit rng)
+}
+
+test "following the hints wins players' puzzles too" (pattern: Pattern, seed: u32) {
+  var rng = random.new(seed)
+  expect_hints_to_win(plays.random_puzzle(pattern, edit rng) else return, edit rng)
+}
+
+fn expect_hints_to_win(puzzle: Puzzle, edit rng: random.Rng) {
+  var board = Board.new(puzzle)
   for turn in 0..board.routine.size {
     if board.routine[turn] is none and rng.below(4) > 0 {
       board.set(Hand.of_turn(turn), rng.choice(board.tray()))
