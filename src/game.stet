@@ -70,7 +70,7 @@ fn Attempt.new(puzzle: Puzzle) -> Attempt {
 pub type Game { levels: List<Level>, attempts: List<Attempt>, level: Size, palette: ColorSupport }
   where level < attempts.size
   // The built-in levels come first, and never change.
-  claim levels.all.size <= @levels.size <= puzzle_file.max_puzzles
+  claim levels.all.size <= @levels.size
     and every level in 0..levels.all.size { @levels[level] == levels.all[level] }
 
   // Each board is its own level's, so it keeps that level's goal, throws and supply.
@@ -162,9 +162,39 @@ fn Game.open(edit self, number: Int) -> List<Text> {
   @screen()
 }
 
+// Whether this is `before`, with these entries loaded and nothing else disturbed.
+spec fn Game.has_taken_in(self, entries: [Entry], before: Game) -> Bool {
+  before.levels.size <= @levels.size
+    and (every entry in entries { @levels.has(entry.level) })
+    and every level, now in @levels {
+      is_named = any entry in entries { entry.level == now }
+      @is_kept_or_fresh(level, before)
+        and if level < before.levels.size {
+          now.title == before.levels[level].title and (is_named or now == before.levels[level])
+        } else {
+          is_named
+        }
+    }
+}
+
+// A level keeps its throws, history and solved mark just when its puzzle is the same.
+spec fn Game.is_kept_or_fresh(self, level: Int, before: Game) -> Bool {
+  attempt = @attempts[level]
+  if @still_has(level, before) {
+    attempt == before.attempts[level]
+  } else {
+    attempt.board.routine == attempt.board.puzzle.given
+      and attempt.earlier.size == 0
+      and attempt.was_solved == attempt.board.wins()
+  }
+}
+
 // Takes in a file's puzzles, and opens its first. Fails with a puzzle_file.Refusal.
 pub fn Game.load(edit self, contents: [u8]) -> List<Text> {
   claim if fails { identical(self, old self) }
+  claim if succeeds {
+    @has_taken_in(puzzle_file.read(contents, old @levels), old self)
+  }
 
   entries = puzzle_file.read(contents, @levels)
   @add_all(entries) + @screen()
@@ -172,8 +202,13 @@ pub fn Game.load(edit self, contents: [u8]) -> List<Text> {
 
 // Returns a line for each entry.
 fn Game.add_all(edit self, entries: [Entry]) -> List<Text> {
+  proved require puzzle_file.are_fit_to_load(entries)
+  claim @has_taken_in(entries, old self)
+
   var lines = List<Text>()
   for at, entry in entries {
+    invariant @has_taken_in(entries[..at], old self)
+
     level = @add(entry.level)
     if at == 0 { @level = level }
     lines.push(loaded_line(level + 1, entry))
@@ -184,6 +219,8 @@ fn Game.add_all(edit self, entries: [Entry]) -> List<Text> {
 
 // Replaces the level that has this title, or else adds it at the end. Returns its position.
 fn Game.add(edit self, take added: Level) -> Size {
+  proved require every level in levels.all { level.title != added.title }
+
   level = @levels.find_where(known => known.title == added.title) else {
     @attempts.push(Attempt.new(added.puzzle))
     @levels.push(added)

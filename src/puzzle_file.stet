@@ -28,11 +28,25 @@ pub fn Refusal.line(self, file: Str) -> Text {
 
 pub data Entry { level: Level, solutions: Int }
 
+// Each has a title of its own, can be won, and has as many solutions as it says.
+pub spec fn are_fit_to_load(entries: [Entry]) -> Bool {
+  (every i in 0..entries.size, j in 0..i { entries[i].level.title != entries[j].level.title })
+    and every entry in entries {
+      (every level in levels.all { level.title != entry.level.title })
+        and entry.solutions > 0
+        and solver.has_solutions(entry.level.puzzle, entry.solutions)
+    }
+}
+
 // `known` has the puzzles that the game already has. Fails with a Refusal.
 pub fn read(contents: [u8], known: [Level]) -> List<Entry> {
+  claim if succeeds { result.size > 0 and are_fit_to_load(result) }
+
   if contents.size > max_bytes { fail Refusal.too_big }
   var reader = Reader.new(contents), entries = List<Entry>(), total = known.size
   while reader.next() is some(first) {
+    invariant are_fit_to_load(entries)
+
     if first.key != "title" { fail first.fault("a puzzle has to start with a title: line") }
     title = first.words_to_show(max_title)
     if levels.all.any(level => level.title == title) {
@@ -48,7 +62,7 @@ pub fn read(contents: [u8], known: [Level]) -> List<Entry> {
 
     tip = reader.next_if("tip")?.words_to_show(max_tip)
     puzzle = reader.puzzle(first)
-    solutions = solver.solutions(puzzle).size
+    solutions = solver.count_solutions(puzzle)
     if solutions == 0 { fail first.fault("this puzzle has no solution") }
     entries.push(Entry { level: Level { title, tip, puzzle }, solutions })
   }

@@ -134,12 +134,14 @@ pub fn rehearse(goal: Goal, routine: [Throw?]) -> Rehearsal {
 
   // The ending is judged for both jugglers.
   proof steady_agrees(air, goal.pattern, routine, :ben)
+  proof off_pattern_agrees(air, goal.pattern, routine)
   proof owners_agree(air, goal.pattern, routine)
   Rehearsal { verdict: judge_ending(goal, air), air, thrown }
 }
 
 // Judges a routine whose throws were all legal, by the clubs that it leaves in the air.
 pub fn judge_ending(goal: Goal, air: Air) -> Verdict {
+  proved require air.flights.size == goal.pattern.ann + goal.pattern.ben
   claim result is :unsteady(_) | :not_swapped(_) | :won
   claim (result is :won)
     == (is_steady(goal.pattern, air, :ann)
@@ -165,9 +167,11 @@ pub fn judge_ending(goal: Goal, air: Air) -> Verdict {
 // The first hand that would go wrong if both jugglers carried on with plain throws. Those start to
 // land after a juggler's steady beats, so from then on, no other club may be due.
 fn first_unsteady_hand(pattern: Pattern, air: Air) -> Hand? {
+  proved require air.flights.size == pattern.ann + pattern.ben
   claim (result is none) == (is_steady(pattern, air, :ann) and is_steady(pattern, air, :ben))
   claim if result is some(hand) { is_first_off(hand, pattern, air) }
 
+  proof steady_air_has_no_strays(pattern, air)
   for ahead in 0..max(pattern.ann, pattern.ben) {
     for juggler in Juggler.all {
       hand = Hand { juggler, beat: air.hand().beat + ahead }

@@ -1,7 +1,10 @@
 // Finds the winning ways to fill a puzzle's blanks.
+part proofs/solver
+
 import ./air { Air }
 import ./board { Board, Puzzle, fills, filling_adds_uses }
 import ./jugglers { Club, Hand, Pattern }
+import ./rehearsal { Goal }
 import ./rulebook
 import ./throws { Throw }
 
@@ -65,18 +68,54 @@ fn wrong_turns(board: Board, answer: Board) -> List<Size> {
   turns
 }
 
+pub spec fn are_different(boards: [Board]) -> Bool {
+  every i in 0..boards.size, j in 0..i { boards[i].routine != boards[j].routine }
+}
+
+// Whether `answer` completes `board`, and its throws so far leave the clubs as they are in `air`.
+spec fn continues(answer: Board, board: Board, air: Air) -> Bool {
+  completes(answer, board) and air.follows(board.puzzle.goal.pattern, answer.routine)
+}
+
 pub fn solutions(puzzle: Puzzle) -> List<Board> {
   claim every answer in result { solves(answer, puzzle) }
   claim every answer: Board {
     if solves(answer, puzzle) { result.has(answer) }
   }
 
+  // None is found twice, so the size is the number of solutions.
+  claim are_different(result)
+
   completions(Board.new(puzzle), Air.new(puzzle.goal.pattern), Set.of(puzzle.supply).keys())
+}
+
+// Whether just this many different boards solve the puzzle.
+pub spec fn has_solutions(puzzle: Puzzle, count: Int) -> Bool {
+  any answers: List<Board> {
+    answers.size == count
+      and are_different(answers)
+      and every answer: Board { answers.has(answer) == solves(answer, puzzle) }
+  }
+}
+
+pub fn count_solutions(puzzle: Puzzle) -> Size {
+  claim has_solutions(puzzle, result)
+
+  solutions(puzzle).size
 }
 
 // Fills the blanks in reading order, going on from `air`, where the throws so far have left the
 // clubs. `kinds` has each of the supply's throws once.
 fn completions(board: Board, air: Air, kinds: [Throw]) -> List<Board> {
+  proved require air.turn <= board.routine.size
+    and every turn in 0..air.turn { board.routine[turn] is not none }
+  proved require kinds.all_distinct(kind => kind)
+    and every throw in board.puzzle.supply { kinds.has(throw) }
+  claim are_different(result) and every answer in result { completes(answer, board) }
+  claim every answer: Board {
+    if continues(answer, board, air) { result.has(answer) }
+  }
+
   if air.turn == board.routine.size {
     return if board.rehearse().verdict is :won { [copy board] } else { [] }
   }
@@ -86,8 +125,31 @@ fn completions(board: Board, air: Air, kinds: [Throw]) -> List<Board> {
     return completions(board, next, kinds)
   }
 
+  spec blank = air.turn
+  proof filling_adds_uses(board.puzzle.given, board.routine)
+  prove every answer: Board {
+    if completes(answer, board) {
+      answer.routine[blank] is some(throw) and board.remaining(throw) > 0 and kinds.has(throw)
+    }
+  } by {
+    if answer.routine[blank] is some(throw) {
+      filling_adds_uses(board.routine.with_item_at(blank, throw), answer.routine)
+    }
+  }
+
   var found = List<Board>()
-  for throw in kinds {
+  for tried, throw in kinds {
+    // What's found is each solution whose throw has been tried, once.
+    invariant are_different(found) and every answer in found {
+      completes(answer, board) and answer.routine[blank] is some(used) and kinds[..tried].has(used)
+    }
+
+    invariant every answer: Board {
+      if continues(answer, board, air) and answer.routine[blank] is some(needed) {
+        if kinds[..tried].has(needed) { found.has(answer) }
+      }
+    }
+
     if board.remaining(throw) <= 0 { continue }
     next = hopeful_air(board.puzzle, copy air, throw) else continue
     var filled = copy board
@@ -98,9 +160,37 @@ fn completions(board: Board, air: Air, kinds: [Throw]) -> List<Board> {
   found
 }
 
+spec fn wins_by_way_of(answer: Board, puzzle: Puzzle, air: Air, throw: Throw) -> Bool {
+  solves(answer, puzzle)
+    and air.follows(puzzle.goal.pattern, answer.routine)
+    and answer.routine.get(air.turn) == some(some(throw))
+}
+
 // The air after one more throw, or none if that's illegal or leaves no way to win.
 fn hopeful_air(puzzle: Puzzle, take air: Air, throw: Throw) -> Air? {
+  claim if result is some(next) { next.turn == old air.turn + 1 }
+  claim every answer: Board {
+    if wins_by_way_of(answer, puzzle, old air, throw) {
+      result is some(next) and next.follows(puzzle.goal.pattern, answer.routine)
+    }
+  }
+
+  spec before = air
+  prove every answer: Board {
+    if wins_by_way_of(answer, puzzle, before, throw) { before.allows(throw) }
+  } by {
+    rehearsal.allowed_means_legal(before, puzzle.goal.pattern, answer.routine, throw)
+  }
+
   started = air.play(throw) catch _ { return none }
+  prove every answer: Board {
+    if wins_by_way_of(answer, puzzle, before, throw) {
+      air.follows(puzzle.goal.pattern, answer.routine) and not has_bad_landing(puzzle, air)
+    }
+  } by {
+    bad_landing_loses(answer, air)
+  }
+
   if started is some(flight) and is_doomed(flight.to, puzzle, air) { return none }
   air
 }
@@ -109,6 +199,10 @@ fn hopeful_air(puzzle: Puzzle, take air: Air, throw: Throw) -> Air? {
 // may land past the steady beats, and two that are due together can't be parted, since a steal
 // would take both. The exception is a 1, which can't be stolen.
 fn is_doomed(hand: Hand, puzzle: Puzzle, air: Air) -> Bool {
+  claim if result and any flight in air.flights { flight.to == hand } {
+    has_bad_landing(puzzle, air)
+  }
+
   hand.beat > puzzle.beats() + puzzle.goal.pattern.clubs_of(hand.juggler)
     or air.flights.count(flight => flight.to == hand and flight.from.beat < hand.beat - 1) > 1
 }
