@@ -73,6 +73,9 @@ pub type Game { levels: List<Level>, attempts: List<Attempt>, level: Size, palet
   claim levels.all.size <= @levels.size
     and every level in 0..levels.all.size { @levels[level] == levels.all[level] }
 
+  // A title that's loaded again replaces its level, and never makes a second one.
+  claim every i in 0..@levels.size, j in 0..i { @levels[i].title != @levels[j].title }
+
   // Each board is its own level's, so it keeps that level's goal, throws and supply.
   claim @attempts.size == @levels.size
     and every level, attempt in @attempts { attempt.board.puzzle == @levels[level].puzzle }
@@ -189,11 +192,23 @@ spec fn Game.is_kept_or_fresh(self, level: Int, before: Game) -> Bool {
   }
 }
 
+// Whether the first entry is open, and `lines` start with each one's number and solutions.
+spec fn Game.announces(self, lines: [Text], entries: [Entry]) -> Bool {
+  lines.size >= entries.size and every at, entry in entries {
+    any level, now in @levels {
+      now == entry.level
+        and lines[at] == loaded_line(level + 1, entry)
+        and (at > 0 or level == @level)
+    }
+  }
+}
+
 // Takes in a file's puzzles, and opens its first. Fails with a puzzle_file.Refusal.
 pub fn Game.load(edit self, contents: [u8]) -> List<Text> {
   claim if fails { identical(self, old self) }
   claim if succeeds {
-    @has_taken_in(puzzle_file.read(contents, old @levels), old self)
+    loaded = puzzle_file.read(contents, old @levels)
+    @has_taken_in(loaded, old self) and @announces(result, loaded)
   }
 
   entries = puzzle_file.read(contents, @levels)
@@ -203,11 +218,12 @@ pub fn Game.load(edit self, contents: [u8]) -> List<Text> {
 // Returns a line for each entry.
 fn Game.add_all(edit self, entries: [Entry]) -> List<Text> {
   proved require puzzle_file.are_fit_to_load(entries)
-  claim @has_taken_in(entries, old self)
+  claim @has_taken_in(entries, old self) and @announces(result, entries)
 
   var lines = List<Text>()
   for at, entry in entries {
     invariant @has_taken_in(entries[..at], old self)
+    invariant lines.size == at and @announces(lines, entries[..at])
 
     level = @add(entry.level)
     if at == 0 { @level = level }
