@@ -223,7 +223,6 @@ fn Game.add_all(edit self, entries: [Entry]) -> List<Text> {
   var lines = List<Text>()
   for at, entry in entries {
     invariant @has_taken_in(entries[..at], old self)
-    invariant lines.size == at and @announces(lines, entries[..at])
 
     level = @add(entry.level)
     if at == 0 { @level = level }

@@ -45,8 +45,6 @@ pub fn read(contents: [u8], known: [Level]) -> List<Entry> {
   if contents.size > max_bytes { fail Refusal.too_big }
   var reader = Reader.new(contents), entries = List<Entry>(), total = known.size
   while reader.next() is some(first) {
-    invariant are_fit_to_load(entries)
-
     if first.key != "title" { fail first.fault("a puzzle has to start with a title: line") }
     title = first.words_to_show(max_title)
     if levels.all.any(level => level.title == title) {

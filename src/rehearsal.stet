@@ -130,6 +130,7 @@ pub fn rehearse(goal: Goal, routine: [Throw?]) -> Rehearsal {
     if started is some(flight) { thrown.push(flight) }
   }
 
+  // The air agrees with the rulebook on who is steady, which hands are off and who owns what.
   proof steady_agrees(air, goal.pattern, routine, :ann)
 
   // The ending is judged for both jugglers.

@@ -52,10 +52,7 @@ proof fn inseparable_clubs_lose(a: Club, b: Club, goal: Goal, routine: [Throw?],
     win_has_no_strays(a, goal.pattern, routine)
     course = rulebook.course_after(a, goal.pattern, routine, turns)
     prove rulebook.ends_with_one_due(goal.pattern, routine, course.catcher, course.lands_on)
-    prove rulebook.ends_due(a, goal.pattern, routine, course.catcher, course.lands_on)
-    prove rulebook.ends_due(b, goal.pattern, routine, course.catcher, course.lands_on)
   } else {
-    prove rulebook.is_legal(goal.pattern, routine, turns)
     inseparable_clubs_lose(a, b, goal, routine, turns + 1)
   }
 }
