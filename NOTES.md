@@ -27,7 +27,7 @@
 - Both jugglers use the right hand on odd beats and the left on even ones.
 - Throws may be left over in the tray.
 - An illegal throw may be placed, and is then shown as a fault. A line that's refused places none of its throws, and the reason that's given is true of the tray and the blanks as they stand.
-- Every puzzle is open from the start. Each keeps its own throws and undo history until the program ends, and nothing is saved.
+- Every puzzle is open from the start. Each keeps its own throws and undo history until the program ends or a load changes it, and nothing is saved.
 - A puzzle stays marked as solved if its throws are changed afterward.
 - A hint names a wrong throw before it gives a right one, and never changes the table.
 - Any solution wins. A hint goes by the solution that keeps the most of the player's throws.

@@ -1,6 +1,6 @@
 # Stealing the Red Club
 
-A timing puzzle for the terminal. Ann and Ben are juggling, and you fill the blanks in their table of throws from a limited tray. The game follows each colored club, draws its flights and points out the first collision or empty hand. You win when the named clubs have changed owners and both jugglers are steady again. There are eleven puzzles.
+A timing puzzle for the terminal. Ann and Ben are juggling, and you fill the blanks in their table of throws from a limited tray. The game follows each colored club, draws its flights and points out the first collision or empty hand. You win when the named clubs have changed owners and both jugglers are steady again. There are eleven puzzles, and you can write and load your own.
 
 Here is puzzle 5, after typing `puzzle 5` and then `4 3p 3 3s`. Ben snatches red on beat 4.
 
@@ -41,7 +41,36 @@ It reads and prints whole lines, so it also works in a pipe. This solves the fir
 
 A juggler with n clubs is steady if exactly one club is due on each of the n beats after the bar.
 
-Type throws, such as `3p 3`, to fill the next blanks, or `a1 3p` to fill Ann's blank on beat 1 (`b1` is Ben's). The other commands are `clear a1`, `clear`, `undo`, `hint`, `next`, `list`, `puzzle 5`, `show`, `help` and `quit`. Clubs are in color on a terminal, unless `NO_COLOR` is set.
+Type throws, such as `3p 3`, to fill the next blanks, or `a1 3p` to fill Ann's blank on beat 1 (`b1` is Ben's). The other commands are `clear a1`, `clear`, `undo`, `hint`, `next`, `list`, `puzzle 5`, `load FILE`, `show`, `help` and `quit`. Clubs are in color on a terminal, unless `NO_COLOR` is set.
+
+## Writing your own puzzles
+
+`load FILE` reads one or more puzzles from a file of up to 100,000 bytes. FILE is the rest of the line, so it may have spaces. Each puzzle has these lines, in this order:
+
+    title: Swap Shop
+    tip: One pass is fast.
+    clubs: 3 3
+    swap: red lime
+    ann: _ 3
+    ben: 3 _
+    tray: 2p 3 3p 4p
+
+| Line | What it holds |
+|-|-|
+| `title` | 1 to 40 printable ASCII characters. It can't be a built-in title, or be repeated in the file. |
+| `tip` | 1 to 74 printable ASCII characters. This line may be left out. |
+| `clubs` | How many clubs Ann has, then Ben, each 1 to 4. Ann's are red, gold, pink and rust, in that order, and Ben's are blue, lime, teal and plum. |
+| `swap` | The clubs that have to change owners: one or more of those in play, each once. |
+| `ann`, `ben` | Each juggler's throws, with `_` for a blank. The rows are equally long, 1 to 8 beats, with at least one blank between them. |
+| `tray` | 1 to 10 throws to fill the blanks from. |
+
+Empty lines and those that start with `#` are skipped. Spaces around lines and values don't matter, nor do Windows line endings, and only titles and tips keep their case.
+
+New puzzles are numbered after those already there, up to 99 in all. The game prints a line for each, such as `Loaded puzzle 12: Swap Shop (1 solution)`, and opens the file's first. They work with every command and count toward the bow, and any solution wins. Nothing is saved.
+
+You can edit a file and load it again. A puzzle with the same title as a loaded one replaces it, under the same number. If at most its tip changed, it keeps its throws, undo history and solved mark. Otherwise it starts afresh.
+
+If a file has a fault, or a puzzle with no solution, none of it is loaded. You're told of the first, as in `Can't load mine.txt, line 9: this puzzle has no solution.`
 
 ## What's proved
 
@@ -52,28 +81,36 @@ These hold for every routine, with one to four clubs for each juggler. src/ruleb
 - No club appears, vanishes, is in two places or is left on the floor, and each is headed where the throws have sent it.
 - A rehearsal stops early only at the first blank or the first illegal throw, and the fault that it finds there is real. A collision lists all of its clubs, and no other.
 - A routine is judged a win if and only if every throw is legal, the named clubs have changed owners and both jugglers are steady.
-- If a legal routine doesn't win, the hand that's blamed is the first in the steady beats that doesn't get exactly one club. If there's none, the club that's blamed is the first named one that hasn't changed owners.
+- If a legal routine doesn't win, the hand that's blamed is the first that doesn't get exactly one club in its juggler's steady beats, or that has a club due after them. If there's none, the club that's blamed is the first named one that hasn't changed owners.
 
 **What the player is shown**
-- The screen says "Solved!" if and only if the board wins. A puzzle is listed as "(solved)" if and only if its board has won at some time. The jugglers bow just when the board wins and every puzzle is solved.
+- The screen says "Solved!" if and only if the board wins. A puzzle is listed as "(solved)" if and only if its board has won at some time since it last started afresh. The jugglers bow just when the board wins and every puzzle is solved.
 - The flights that the chart is drawn from are just those that the throws started, in order. A cell in a row of catches has the one club that reaches that hand, a dot if none does, or BANG if several do. A club that's stolen into a collision is in the thief's cell alone. After a collision or a drop, a `!` is given to just the clubs that reach that hand. Coloring these and laying them out on the page are only tested.
 - At a blank, the verdict has a warning if and only if several clubs are due in one hand, and it's made from the first such hand. Its words, and putting it on the screen, are only tested.
 
 **The blanks and the hints**
 - Each level keeps its own puzzle. The puzzle's own throws never change, and no throw is used more often than the puzzle supplies it. Any blank accepts any throw that isn't used up, and the tray has just those.
-- A line whose throws are refused changes nothing, and no command changes a puzzle that isn't open.
-- The solver finds every winning way to fill a puzzle, and nothing else.
+- A line whose throws are refused changes nothing, and no command but `load` changes a puzzle that isn't open.
+- The solver finds every winning way to fill a puzzle, once each, and nothing else.
 - A hint gives a throw only if the board can still be won with it. It calls a throw wrong only if it's the player's own, the board can't be won as it stands, and a solution has another throw there. It says that a puzzle is solved, or has no solution, just when that's so.
+
+**Loading**
+- Each puzzle that's read from a file has at least one solution, and the line that announces it is made from its number and its true count of solutions. The file's first is opened. That the puzzle is what the file says, and the line's words, are only tested.
+- A refused load changes nothing. A load that succeeds adds or replaces just the puzzles that were read, and every other keeps its number, throws, undo history and solved mark.
+- A puzzle that's replaced keeps its number. It keeps its play if its clubs, swap, rows and tray are the same, and otherwise starts afresh.
+- The built-in puzzles are never replaced, and no two puzzles have the same title.
 
 The proofs stop short of reading and printing. They don't show that a command is carried out, that it's answered with the up-to-date screen, or that a call ends without a panic. They take each club's first owner and first beat from the same table as the code does.
 
 ## What's only tested
 
-- The layout of the chart, the letters and `*` in its flights, and the beats, hands and clubs that a verdict's words name. These are read back for every rehearsal that the eleven puzzles can show, and the chart for long random routines too. Its table is also compared with its flights.
+- The layout of the chart, the letters and `*` in its flights, and the beats, hands and clubs that a verdict's words name. These are read back for every rehearsal that the eleven puzzles can show, and for long random routines too. Its table is also compared with its flights.
 - Reading commands, which blank each typed throw goes in, undo, and the tray as it's printed. These are compared with a plain model of a sitting.
 - That a line of throws is refused just when the screen shows a reason, and that the reason given is true, on random lines.
-- That each puzzle has exactly one solution, by running the solver, and that typing what the hints say wins it.
-- That steady jugglers can carry on with their plain throws, and unsteady ones can't. In the eleven puzzles, the hand that's blamed is where they'd first go wrong.
+- That each built-in puzzle has exactly one solution, by running the solver, and that typing what the hints say wins it. Following the hints is also tried on random puzzles.
+- Reading a file. Random puzzles are written in any case and spacing, and read back. Which files are refused, the line and the reason, and each limit are tested by examples. Loading again is also compared with a plain model.
+- That loading a puzzle or giving a hint takes under two seconds, on the slowest puzzles that a search for them found. Those took about a third of a second.
+- That steady jugglers can carry on with their plain throws, and unsteady ones can't. In the eleven puzzles and in random routines, the hand that's blamed is where they'd first go wrong.
 - The shapes of the arcs, the colors, the rest of the screen and the other wording, by examples.
 
 Rehearsals are also compared with a separate model of the juggling, which has its own list of the clubs. Indexes and arithmetic that aren't proved safe are checked at run time.
