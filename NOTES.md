@@ -1,7 +1,7 @@
 # Notes
 
 ## Open questions
-- **Does reordering `swap` or `tray` change a puzzle?** Here it does, so loading it again starts it afresh, since both orders show on the screen. A change of case or spacing in those lines doesn't.
+- **What should a hint say of a wrong throw that's pinned?** It used to end `Type clear b1`, which a pin refuses, so following the hints wouldn't win (rule 7). Here it says `Hint: Ben's throw on beat 1 is wrong. Type unpin b1`, and the next hint says to clear it.
 
 ## Rules that must always hold
 1. No hand catches two clubs on one beat.
@@ -13,6 +13,8 @@
 7. Every puzzle can be won, and following the hints wins it.
 8. Every puzzle that loads is just what its file says, and has as many solutions as I'm told.
 9. A refused load changes nothing, and no load disturbs a puzzle that its file doesn't name.
+10. A pinned throw stays where it is until I unpin it, undo its pin or load a changed puzzle over it.
+11. Pinning or unpinning never changes the tray, the flights or the verdict.
 
 ## Other rules
 - In a steal, an empty hand snatches the club that's in the air and due in the partner's hand on the next beat, and throws it to its own juggler. So a steal moves a catch one beat earlier, and leaves the partner a gap.
@@ -27,14 +29,18 @@
 - Both jugglers use the right hand on odd beats and the left on even ones.
 - Throws may be left over in the tray.
 - An illegal throw may be placed, and is then shown as a fault. A line that's refused places none of its throws, and the reason that's given is true of the tray and the blanks as they stand.
-- Every puzzle is open from the start. Each keeps its own throws and undo history until the program ends or a load changes it, and nothing is saved.
+- Any throw of the player's may be pinned, legal or not. Clearing or replacing it is refused as pinned, even if the throw typed is the same one or isn't in the tray.
+- `pin` and `unpin` refuse a beat outside the table, or one of the puzzle's own throws, as `clear a3` does. An empty blank can't be pinned.
+- Pinning a pinned throw, or unpinning a blank that isn't pinned, just draws the puzzle. A line that changes nothing leaves nothing to undo.
+- Every puzzle is open from the start. Each keeps its own throws, pins and undo history until the program ends or a load changes it, and nothing is saved.
 - A puzzle stays marked as solved if its throws are changed afterward.
 - A hint names a wrong throw before it gives a right one, and never changes the table.
-- Any solution wins. A hint goes by the solution that keeps the most of the player's throws.
+- Any solution wins. A hint goes by the solution that keeps the most of the player's throws, and a pinned throw counts no more than another.
 - Words agree with their numbers: `1 club`, `on beat 4`, `only beat 1`, `1 solution`.
 - Loading a puzzle or giving a hint takes two seconds at most.
 - A refused file gets the first fault met in reading. A file's size is met first. A title that's built in, repeated or one too many is met at its own line, and having no solution is met once the tray has been read.
 - A puzzle that replaces another doesn't count again toward the 99. Titles that differ in case are different titles.
+- Reordering `swap` or `tray` changes a puzzle, so loading it again starts it afresh. A change of case or spacing in those lines doesn't.
 - A byte-order mark at the start of a file is ignored, and a comment may hold any bytes. A `#` later in a line doesn't start a comment.
-- `load` with no file isn't a command.
+- `load` with no file isn't a command, and nor is `pin` or `unpin` with no blank.
 - Commands ignore case, apart from a file's name, and an empty line draws the puzzle again. `quit` or the end of input exits with 0.
