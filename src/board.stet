@@ -9,9 +9,25 @@ pub data Puzzle { goal: Goal, given: List<Throw?>, supply: List<Throw> } where g
 
 pub fn Puzzle.beats(self) -> Int { @given.size / 2 }
 
-pub type Refusal = no_such_beat(Int) | not_a_blank(Hand) | none_left(Throw)
+pub type Refusal =
+  | no_such_beat(Int)
+  | not_a_blank(Hand)
+  | pinned(Hand)
+  | none_left(Throw)
+  | nothing_to_pin(Hand)
 
-pub type Board { pub readonly puzzle: Puzzle, pub readonly routine: List<Throw?> }
+// Refuses a hand that isn't one of the puzzle's blanks.
+fn Puzzle.turn_of_blank(self, hand: Hand) -> Int {
+  if not (1 <= hand.beat <= @beats()) { fail Refusal.no_such_beat(hand.beat) }
+  if @given[hand.turn()] is not none { fail Refusal.not_a_blank(hand) }
+  hand.turn()
+}
+
+pub type Board {
+  pub readonly puzzle: Puzzle,
+  pub readonly routine: List<Throw?>,
+  pub readonly pins: Set<Hand>,
+}
   claim @routine.size == @puzzle.given.size
 
   // The puzzle's own throws never change.
@@ -45,7 +61,7 @@ pub proof fn filling_adds_uses(routine: [Throw?], fuller: [Throw?]) {
 pub fn Board.new(take puzzle: Puzzle) -> Board {
   claim result.puzzle == old puzzle and result.routine == old puzzle.given
 
-  Board { routine: puzzle.given, puzzle }
+  Board { routine: puzzle.given, puzzle, pins: Set() }
 }
 
 // How many more times the player may use this throw.
@@ -93,6 +109,7 @@ pub fn Board.set(edit self, hand: Hand, entry: Throw?) {
   claim succeeds
     == (1 <= hand.beat <= @puzzle.given.size / 2
       and @puzzle.given[hand.turn()] is none
+      and not @pins.has(hand)
       and (entry is none
         or entry is some(throw)
           and (old @routine[hand.turn()] == throw or (old self).remaining(throw) > 0)))
@@ -101,7 +118,9 @@ pub fn Board.set(edit self, hand: Hand, entry: Throw?) {
     match reason {
       :no_such_beat(beat) => beat == hand.beat and not (1 <= beat <= @puzzle.given.size / 2)
       :not_a_blank(named) => named == hand and @puzzle.given.get(hand.turn()) is some(some(_))
+      :pinned(named) => named == hand and @pins.has(hand)
       :none_left(throw) => entry == throw and @remaining(throw) == 0
+      :nothing_to_pin(_) => false
     }
   }
 
@@ -111,14 +130,32 @@ pub fn Board.set(edit self, hand: Hand, entry: Throw?) {
     }
   }
 
-  if not (1 <= hand.beat <= @puzzle.beats()) { fail Refusal.no_such_beat(hand.beat) }
-  turn = hand.turn()
-  if @puzzle.given[turn] is not none { fail Refusal.not_a_blank(hand) }
+  turn = @puzzle.turn_of_blank(hand)
+  if @pins.has(hand) { fail Refusal.pinned(hand) }
   if entry is some(throw) and @routine[turn] != throw and @remaining(throw) <= 0 {
     fail Refusal.none_left(throw)
   }
 
   @routine[turn] = entry
+}
+
+pub fn Board.pin(edit self, hand: Hand) {
+  if @routine[@puzzle.turn_of_blank(hand)] is none { fail Refusal.nothing_to_pin(hand) }
+  @pins.add(hand)
+}
+
+pub fn Board.unpin(edit self, hand: Hand) {
+  _ = @puzzle.turn_of_blank(hand)
+  @pins.swap_remove(hand)
+}
+
+// This board, with each blank emptied unless it's pinned.
+pub fn Board.cleared(self) -> Board {
+  routine = List.filled_by(@routine.size, turn => {
+    if @pins.has(Hand.of_turn(turn)) { @routine[turn] } else { @puzzle.given[turn] }
+  })
+
+  Board { ..self, routine }
 }
 
 pub spec fn Board.wins(self) -> Bool {

@@ -36,6 +36,43 @@ test "only a blank can be filled, and only from the tray" {
   ) fails Refusal.no_such_beat(_)
 }
 
+test "a pinned throw can't be emptied or replaced until it's unpinned" {
+  var board = sample()
+  board.set(ben(1), :steal(3))
+  board.pin(ben(1))
+  for entry in [none, some(Throw.steal(3)), some(:pass(3)), some(:own(9))] {
+    expect board.set(ben(1), entry) fails Refusal.pinned(Hand { juggler: :ben, beat: 1 })
+  }
+
+  board.unpin(ben(1))
+  expect board.routine[1] == :steal(3)
+  board.set(ben(1), none)
+  expect board == sample()
+}
+
+test "only a throw of the player's can be pinned" {
+  var board = sample()
+  expect board.pin(ann(1)) fails Refusal.nothing_to_pin(_)
+  expect board.pin(ann(2)) fails Refusal.not_a_blank(_)
+  expect board.unpin(ann(2)) fails Refusal.not_a_blank(_)
+
+  outside = ben(each(0, 3, Int.min_value(), Int.max_value()))
+  expect board.pin(outside) fails Refusal.no_such_beat(_)
+  expect board.unpin(outside) fails Refusal.no_such_beat(_)
+  board.unpin(ann(1))
+  expect board == sample()
+}
+
+test "clearing keeps the puzzle's own throws and the pinned ones" {
+  var board = sample()
+  for hand in [ann(1), ben(2)] { board.set(hand, :pass(3)) }
+  expect board.cleared() == sample()
+
+  board.pin(ben(2))
+  expect board.cleared().routine == [none, none, :own(3), :pass(3)]
+  expect board.cleared().pins == board.pins
+}
+
 type Beat = Int where 0 <= it <= 3
 type Pick = Int where 0 <= it <= 4  // The last empties the blank.
 

@@ -111,6 +111,8 @@ pub fn refusal_line(refusal: Refusal, board: Board) -> Text {
     }
     :not_a_blank(hand) =>
       "{hand.juggler.title}'s throw on beat {hand.beat} is part of the puzzle, and can't change."
+    :pinned(hand) => "{hand.juggler.title}'s throw on beat {hand.beat} is pinned."
+    :nothing_to_pin(hand) => "{hand.juggler.title} has no throw on beat {hand.beat} to pin."
     :none_left(throw) => match board.remaining(throw) {
       0 => "There's no {throw.notation()} in the tray."
       held => "The tray has only {held.with_noun("copy", "copies")} of {throw.notation()}."
