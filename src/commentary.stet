@@ -109,9 +109,8 @@ pub fn refusal_line(refusal: Refusal, board: Board) -> Text {
       1 => "There's no beat {beat}. The table has only beat 1."
       last => "There's no beat {beat}. The table has beats 1 to {last}."
     }
-    :not_a_blank(hand) =>
-      "{hand.juggler.title}'s throw on beat {hand.beat} is part of the puzzle, and can't change."
-    :pinned(hand) => "{hand.juggler.title}'s throw on beat {hand.beat} is pinned."
+    :not_a_blank(hand) => "{throw_of(hand)} is part of the puzzle, and can't change."
+    :pinned(hand) => "{throw_of(hand)} is pinned."
     :nothing_to_pin(hand) => "{hand.juggler.title} has no throw on beat {hand.beat} to pin."
     :none_left(throw) => match board.remaining(throw) {
       0 => "There's no {throw.notation()} in the tray."
@@ -122,8 +121,8 @@ pub fn refusal_line(refusal: Refusal, board: Board) -> Text {
 
 pub fn hint_line(hint: Hint) -> Text {
   match hint {
-    :take_back(hand) =>
-      "Hint: {hand.juggler.title}'s throw on beat {hand.beat} is wrong. Type clear {address(hand)}"
+    :take_back(hand) => "Hint: {throw_of(hand)} is wrong. Type clear {address(hand)}"
+    :unpin(hand) => "Hint: {throw_of(hand)} is wrong. Type unpin {address(hand)}"
     :place(hand, throw) => "Hint: type {address(hand)} {throw.notation()}"
     :already_solved => "This puzzle is solved already."
     :unsolvable => "This puzzle has no solution."
@@ -141,6 +140,8 @@ pub fn tray_line(board: Board) -> Text {
 pub fn address(hand: Hand) -> Text { "{hand.juggler.name[..1]}{hand.beat}" }
 
 fn named(hand: Hand) -> Text { "{hand.juggler.title}'s {hand.side()} hand" }
+
+fn throw_of(hand: Hand) -> Text { "{hand.juggler.title}'s throw on beat {hand.beat}" }
 
 fn listed(clubs: [Club]) -> Text { joined(clubs.map(club => copy club.name)) }
 

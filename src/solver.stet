@@ -8,7 +8,12 @@ import ./rehearsal { Goal }
 import ./rulebook
 import ./throws { Throw }
 
-pub type Hint = take_back(Hand) | place(Hand, Throw) | already_solved | unsolvable
+pub type Hint =
+  | take_back(Hand)
+  | unpin(Hand)  // This throw is wrong, and can't be taken back while it's pinned.
+  | place(Hand, Throw)
+  | already_solved
+  | unsolvable
 
 pub spec fn solves(answer: Board, puzzle: Puzzle) -> Bool {
   answer.puzzle == puzzle and answer.wins()
@@ -36,7 +41,7 @@ pub fn hint(board: Board) -> Hint {
   }
 
   // A throw is only called wrong if it's the player's own, and the board can't be won as it is.
-  claim if result is :take_back(hand) {
+  claim if result is :take_back(hand) | :unpin(hand) {
     board.puzzle.given.get(hand.turn()) is some(none)
       and board.routine[hand.turn()] is not none
       and (every answer: Board { not completes(answer, board) })
@@ -47,7 +52,10 @@ pub fn hint(board: Board) -> Hint {
 
   answers = solutions(board.puzzle)
   nearest = answers.min_by(answer => wrong_turns(board, answer).size) else return :unsolvable
-  if wrong_turns(board, nearest).first() is some(turn) { return :take_back(Hand.of_turn(turn)) }
+  if wrong_turns(board, nearest).first() is some(turn) {
+    hand = Hand.of_turn(turn)
+    return if board.pins.has(hand) { :unpin(hand) } else { :take_back(hand) }
+  }
 
   blank = board.first_blank() else return :already_solved
   :place(blank, nearest.routine[blank.turn()] else panic("a solution has no blanks"))

@@ -54,6 +54,18 @@ test "a puzzle with no solution has no hint" {
     == :unsolvable
 }
 
+test "a hint says to unpin a wrong throw, and leaves a right one pinned" {
+  var board = Board.new(levels.all[0].puzzle)
+  (right, wrong) = (Hand.of_turn(0), Hand.of_turn(1))
+  board.set(right, :pass(3))
+  board.set(wrong, :pass(4))
+  for hand in [right, wrong] { board.pin(hand) }
+  expect hint(board) == :unpin(wrong)
+
+  board.unpin(wrong)
+  expect hint(board) == :take_back(wrong)
+}
+
 test "following the hints wins, whatever is in the blanks" (seed: u32) {
   var rng = random.new(seed)
   expect_hints_to_win(levels.all[rng.below(levels.all.size)].puzzle, edit rng)
@@ -69,13 +81,15 @@ fn expect_hints_to_win(puzzle: Puzzle, edit rng: random.Rng) {
   for turn in 0..board.routine.size {
     if board.routine[turn] is none and rng.below(4) > 0 {
       board.set(Hand.of_turn(turn), rng.choice(board.tray()))
+      if board.routine[turn] is not none and rng.below(2) == 0 { board.pin(Hand.of_turn(turn)) }
     }
   }
 
-  // Each blank needs at most one hint to empty it, and one to fill it.
-  for _ in 0..2 * board.puzzle.given.count(entry => entry is none) {
+  // Each blank needs at most one hint to empty it, and one to fill it. A pin may need one more.
+  for _ in 0..2 * board.puzzle.given.count(entry => entry is none) + board.pins.size {
     match hint(board) {
       :take_back(hand) => board.set(hand, none)
+      :unpin(hand) => board.unpin(hand)
       :place(hand, throw) => board.set(hand, throw)
       :already_solved | :unsolvable => break
     }
