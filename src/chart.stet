@@ -133,7 +133,11 @@ fn Chart.club_cell(self, club: Club) -> Text {
 fn Chart.throw_cell(self, hand: Hand) -> Text {
   if hand.beat > @board.puzzle.beats() { return "" }
   if @board.puzzle.given[hand.turn()] is some(throw) { return " {throw.notation()}" }
-  if @board.routine[hand.turn()] is some(throw) { return "[{throw.notation().pad_end(2)}]" }
+  if @board.routine[hand.turn()] is some(throw) {
+    notation = throw.notation().pad_end(2)
+    return if @board.pins.has(hand) { "<{notation}>" } else { "[{notation}]" }
+  }
+
   if @board.first_blank() == hand { "[??]" } else { "[  ]" }
 }
 

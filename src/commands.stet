@@ -6,6 +6,8 @@ pub type Command =
   | fill(List<Throw>)  // the next blanks, in reading order
   | set(Hand, Throw?)
   | clear
+  | pin(Hand)
+  | unpin(Hand)
   | undo
   | hint
   | list
@@ -36,6 +38,8 @@ pub fn parse(line: Str) -> Command? {
     ["next"] => :next
     ["clear"] => :clear
     ["clear", address] => :set(try parse_hand(address), none)
+    ["pin", address] => :pin(try parse_hand(address))
+    ["unpin", address] => :unpin(try parse_hand(address))
     [address, word] if parse_hand(address) is some(hand) => :set(hand, try throws.parse(word))
     else => :fill(try parse_throws(words))
   }

@@ -5,6 +5,8 @@ test parse {
   "4P 0  3s" => :fill([:pass(4), :rest, :steal(3)])
   "b12 3"    => :set(Hand { juggler: :ben, beat: 12 }, :own(3))
   "clear A2" => :set(Hand { juggler: :ann, beat: 2 }, none)
+  "PIN A1"   => :pin(Hand { juggler: :ann, beat: 1 })
+  "unpin b0" => :unpin(Hand { juggler: :ben, beat: 0 })
 }
 
 test file_to_load {
@@ -27,6 +29,10 @@ test "anything else isn't a command" {
       "a3 3 3",
       "3 x",
       "clear 3",
+      "pin",
+      "unpin",
+      "pin 3",
+      "pin a1 b1",
       "é3 3",
       "a99999999999999999999 3",
     )

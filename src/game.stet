@@ -31,7 +31,9 @@ const help = """
 
     3p 4 ...   fill the next blanks from the tray, starting at [??]
     a3 4p      put 4p in Ann's blank on beat 3 (b3 is Ben's)
-    clear a3   empty that blank, or with clear alone, every blank
+    clear a3   empty that blank, or with clear alone, all that aren't pinned
+    pin a3     keep your throw in that blank from changing, shown as <4p>
+    unpin a3   free that throw, and leave it in place
     undo       take back your last change
     hint       point out one wrong throw, or give one right one
     next       go on to the next puzzle
@@ -126,7 +128,9 @@ fn Game.run(edit self, command: Command) -> List<Text> {
   match command {
     :fill(throws) => @change_to(filled(@board(), throws))
     :set(hand, entry) => @change_to(with_entry(@board(), hand, entry))
-    :clear => @change_to(Board.new(@board().puzzle))
+    :clear => @change_to(@board().cleared())
+    :pin(hand) => @change_to(with_pin(@board(), hand))
+    :unpin(hand) => @change_to(without_pin(@board(), hand))
     :undo => @undo()
     :hint => [commentary.hint_line(solver.hint(@board()))]
     :list => @list()
@@ -143,9 +147,7 @@ fn Game.change_to(edit self, take changed: Board) -> List<Text> {
 
   edit attempt = @attempts[@level]
   if changed.rehearse().verdict is :won { attempt.was_solved = true }
-  if changed.routine != attempt.board.routine {
-    attempt.earlier.push(replace(edit attempt.board, changed))
-  }
+  if changed != attempt.board { attempt.earlier.push(replace(edit attempt.board, changed)) }
 
   @screen()
 }
@@ -305,6 +307,16 @@ fn filled(take board: Board, throws: [Throw]) -> Board {
 
 fn with_entry(take board: Board, hand: Hand, entry: Throw?) -> Board {
   board.set(hand, entry)
+  board
+}
+
+fn with_pin(take board: Board, hand: Hand) -> Board {
+  board.pin(hand)
+  board
+}
+
+fn without_pin(take board: Board, hand: Hand) -> Board {
+  board.unpin(hand)
   board
 }
 

@@ -66,7 +66,18 @@ test "the jugglers bow when the last unsolved puzzle is won, and not before" {
 // The model of a sitting keeps, for each puzzle, a stack of what its blanks have held. It's given
 // lines as they're typed, and compared with what's printed.
 type Pick = Int where 0 <= it <= 8
-type Move = fill(Pick, Pick?) | put(Pick, Pick) | empty(Pick) | clear | undo | open(Pick)
+
+type Move =
+  | fill(Pick, Pick?)
+  | put(Pick, Pick)
+  | empty(Pick)
+  | pin(Pick)
+  | unpin(Pick)
+  | clear
+  | undo
+  | open(Pick)
+
+data Blank { word: Text = "", is_pinned: Bool = false }
 
 fn supply_word(puzzle: Puzzle, pick: Int) -> Text {
   puzzle.supply[pick % puzzle.supply.size].notation()
@@ -83,51 +94,64 @@ fn blank_addresses(puzzle: Puzzle) -> List<Text> {
   addresses
 }
 
-// Returns the line to type, and what it asks the blanks to hold. That's none if they're too few.
-fn modeled(move: Move, puzzle: Puzzle, take held: List<Text>) -> (Text, List<Text>?) {
+// Returns the line to type, and what it asks the blanks to hold. That's none if they can't.
+fn modeled(move: Move, puzzle: Puzzle, take held: List<Blank>) -> (Text, List<Blank>?) {
   addresses = blank_addresses(puzzle)
   match move {
     :fill(first, second) => {
       words = [some(first), second].filter_map(pick => pick).map(pick => supply_word(puzzle, pick))
       for word in words {
-        at = held.find("") else return (words.join(" "), none)
-        held[at] = word
+        at = held.find(Blank {}) else return (words.join(" "), none)
+        held[at].word = word
       }
 
       (words.join(" "), held)
     }
     :put(blank, pick) => {
-      held[blank % addresses.size] = supply_word(puzzle, pick)
-      ("{addresses[blank % addresses.size]} {supply_word(puzzle, pick)}", held)
+      at = blank % addresses.size
+      held[at].word = supply_word(puzzle, pick)
+      ("{addresses[at]} {held[at].word}", if held[at].is_pinned { none } else { held })
     }
     :empty(blank) => {
-      held[blank % addresses.size] = ""
-      ("clear {addresses[blank % addresses.size]}", held)
+      at = blank % addresses.size
+      held[at].word = ""
+      ("clear {addresses[at]}", if held[at].is_pinned { none } else { held })
     }
-    :clear => ("clear", held.map(_ => ""))
+    :pin(blank) => {
+      at = blank % addresses.size
+      held[at].is_pinned = true
+      ("pin {addresses[at]}", if held[at].word == "" { none } else { held })
+    }
+    :unpin(blank) => {
+      at = blank % addresses.size
+      held[at].is_pinned = false
+      ("unpin {addresses[at]}", held)
+    }
+    :clear => ("clear", held.map(blank => if blank.is_pinned { copy blank } else { Blank {} }))
     :undo => ("undo", none)
     :open(level) => ("puzzle {level + 1}", none)
   }
 }
 
 // What's left of the supply, or none if it doesn't have all of these.
-fn left_over(puzzle: Puzzle, held: [Text]) -> List<Text>? {
+fn left_over(puzzle: Puzzle, held: [Blank]) -> List<Text>? {
   var tray = puzzle.supply.map(throw => throw.notation())
-  for word in held {
-    if word != "" { _ = tray.remove(try tray.find(word)) }
+  for blank in held {
+    if blank.word != "" { _ = tray.remove(try tray.find(blank.word)) }
   }
 
   tray
 }
 
 // Reads what's between the brackets of both rows of throws, in reading order.
-fn shown_in_blanks(screen: [Text]) -> List<Text> {
+fn shown_in_blanks(screen: [Text]) -> List<Blank> {
   rows = screen.filter(line => line.starts_with("    throws"))
-  var shown = List<Text>()
+  var shown = List<Blank>()
   for column in 0..80 {
     for row in rows {
-      if row.get(column) == '[' {
-        shown.push(row[column + 1..column + 3].trim().replace("??", ""))
+      if row.get(column) is some('[' | '<') {
+        word = row[column + 1..column + 3].trim().replace("??", "")
+        shown.push(Blank { word, is_pinned: row[column] == '<' })
       }
     }
   }
@@ -139,10 +163,10 @@ fn shown_in_tray(screen: [Text]) -> List<Text> {
   screen.filter_map(row => row.strip_prefix("Tray: ")).join("").words().map(word => copy word)
 }
 
-test "the blanks and the tray agree with a plain model of a sitting" (moves: List<Move>) {
+test "the blanks, the pins and the tray agree with a plain model of a sitting" (moves: List<Move>) {
   var game = Game.new(:plain), level = 0
-  var stacks: List<List<List<Text>>> =
-    levels.all.map(each => [blank_addresses(each.puzzle).map(_ => "")])
+  var stacks: List<List<List<Blank>>> =
+    levels.all.map(each => [blank_addresses(each.puzzle).map(_ => Blank {})])
   for move in moves {
     if move is :open(other) { level = other }
     puzzle = levels.all[level].puzzle
@@ -170,7 +194,7 @@ test "the blanks and the tray agree with a plain model of a sitting" (moves: Lis
 // Each thing that could truly be said against these throws, going by the screen alone.
 fn true_objections(screen: [Text], words: [Text]) -> List<Text> {
   var objections = List<Text>()
-  blanks = shown_in_blanks(screen).count(word => word == "")
+  blanks = shown_in_blanks(screen).count(blank => blank.word == "")
   if blanks == 0 {
     objections.push("Every blank is filled. To change one, name it, as in a3 4p.")
   } else if words.size > blanks {
@@ -203,21 +227,36 @@ test "throws are refused just when there's a reason, and the reason is true" (se
   }
 }
 
-test "typing just what the hints say wins every puzzle, from a wrong start" {
+test "typing just what the hints say wins every puzzle, from a wrong start, pinned or not" {
   level = each(0..levels.all.size)
   puzzle = levels.all[level].puzzle
   addresses = blank_addresses(puzzle)
   var game = Game.new(:plain)
   _ = typed(edit game, "puzzle {level + 1}")
   for at, address in addresses { _ = typed(edit game, "{address} {supply_word(puzzle, at)}") }
+  pinned = addresses.first_items(each(0, addresses.size))
+  for address in pinned { _ = typed(edit game, "pin {address}") }
 
-  for _ in 0..2 * addresses.size {
+  for _ in 0..2 * addresses.size + pinned.size {
     (_, some(line)) = typed(edit game, "hint")[0].lower_ascii().cut_text("type ") else break
     _ = typed(edit game, line)
   }
 
   expect typed(edit game, "hint") == ["This puzzle is solved already."]
   expect solved_titles(edit game).size == 1
+}
+
+test "pinning or unpinning changes nothing on the screen but that throw's brackets" (seed: u32) {
+  var rng = random.new(seed), game = Game.new(:plain)
+  _ = typed(edit game, "puzzle {rng.between(1, levels.all.size)}")
+  for address in blank_addresses(game.board().puzzle) {
+    throw = rng.choice(game.board().tray()) else panic("the tray has a throw for each blank")
+    before = typed(edit game, "{address} {throw.notation()}")
+    pinned = typed(edit game, "pin {address}")
+    expect pinned.join("").count("<") == 1
+    expect pinned.map(line => line.replace("<", "[").replace(">", "]")) == before
+    expect typed(edit game, "unpin {address}") == before
+  }
 }
 
 test "the screen shows the open puzzle, and the rehearsal of its own board" {
