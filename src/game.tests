@@ -303,11 +303,24 @@ fn Written.text(self) -> Text {
   "title: {@name.name}\n{if @has_tip { "tip: Look.\n" } else { "" }}{@draft.body}\n"
 }
 
-type Step = load(Written, Written?) | win(Name) | clear(Name) | undo(Name)
+type Step = load(Written, Written?) | win(Name) | pin(Name) | clear(Name) | undo(Name)
 
-// What the model knows of a loaded puzzle: whether its blanks were filled, at each point in its
-// history.
-data Shelved { written: Written, history: List<Bool> = [false], was_solved: Bool = false }
+// What's in a loaded puzzle's blanks. Only a1 is ever pinned, and it's the first in every draft.
+type Stage = empty | filled | filled_and_pinned | only_pinned
+
+table after(step: Step, stage: Stage) -> Stage {
+  :win(_)   | :empty             => :filled
+  :win(_)   | :only_pinned       => :filled_and_pinned
+  :pin(_)   | :filled            => :filled_and_pinned
+  :clear(_) | :filled            => :empty
+  :clear(_) | :filled_and_pinned => :only_pinned
+  _         | _                  => stage
+}
+
+// What the model knows of a loaded puzzle, with its stage at each point in its history.
+data Shelved { written: Written, history: List<Stage> = [:empty], was_solved: Bool = false }
+
+fn Shelved.stage(self) -> Stage { @history[@history.size - 1] }
 
 fn load_both(edit game: Game, edit shelf: List<Shelved>, file: [Written]) {
   text = file.map(written => written.text()).join("")
@@ -344,10 +357,16 @@ fn play_both(edit game: Game, edit shelf: List<Shelved>, name: Name, step: Step)
     return
   }
 
-  is_filled = step is :win(_)
-  _ = typed(edit game, if is_filled { kept.written.draft.winning } else { "clear" })
-  if kept.history.last() != is_filled { kept.history.push(is_filled) }
-  if is_filled { kept.was_solved = true }
+  winning = kept.written.draft.winning
+  _ = typed(edit game, match step {
+    :win(_) => if kept.stage() is :only_pinned { winning.trim_prefix("4p ") } else { winning }
+    :pin(_) => "pin a1"
+    else => "clear"
+  })
+
+  next = after(step, kept.stage())
+  if next != kept.stage() { kept.history.push(next) }
+  if step is :win(_) { kept.was_solved = true }
 }
 
 test "loading and loading again agree with a plain model" (steps: List<Step>) {
@@ -358,7 +377,8 @@ test "loading and loading again agree with a plain model" (steps: List<Step>) {
     match step {
       :load(first, second) =>
         load_both(edit game, edit shelf, [some(first), second].filter_map(each => each))
-      :win(name) | :clear(name) | :undo(name) => play_both(edit game, edit shelf, name, step)
+      :win(name) | :pin(name) | :clear(name) | :undo(name) =>
+        play_both(edit game, edit shelf, name, step)
     }
 
     expect game.attempts[..11] == built_in
@@ -368,7 +388,9 @@ test "loading and loading again agree with a plain model" (steps: List<Step>) {
       screen = typed(edit game, "puzzle {12 + place}")
       expect screen[1] == "Puzzle {12 + place} of {listed.size}: {kept.written.name.name}"
       expect screen.has("Tip:  Look.") == kept.written.has_tip
-      expect screen.any(line => line.starts_with("Solved!")) == kept.history.last()
+      expect screen.any(line => line.starts_with("Solved!"))
+        == (kept.stage() is :filled | :filled_and_pinned)
+      expect screen.join("").contains("<4p>") == (kept.stage() is :filled_and_pinned | :only_pinned)
       expect listed[11 + place].ends_with("(solved)") == kept.was_solved
     }
   }

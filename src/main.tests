@@ -546,3 +546,132 @@ test "ten blanks and ten different throws have their solutions counted" with sce
       """
   })
 }
+
+// What the game says after its opening screen. Each drawing is cut down to one line, which has
+// Ann's throws and then Ben's.
+fn throws_told(input: Str) -> Text {
+  var lines = List<Text>(), rows = List<Text>(), is_drawing = false
+  for line in played(input).trim_prefix(played("")).lines() {
+    if line.is_empty() { is_drawing = true }
+    if not is_drawing { lines.push(line) }
+    if line.strip_prefix("    throws") is some(row) {
+      rows.push(row.trim().trim_suffix("|").trim())
+    }
+
+    if ["Next blank", "Type "].any(last => line.starts_with(last)) {
+      lines.push(replace(edit rows, []).join(" / "))
+      is_drawing = false
+    }
+  }
+
+  lines.join("\n")
+}
+
+test "clear leaves a pinned throw, which can go on to win" with scenarios {
+  with_game(() => {
+    input = "3p\npin a1\n4p\nclear\n3p\n"
+    expect played(input).ends_with(solved)
+    expect throws_told(input) == """
+      [3p]  3    3 / [??]  3    3
+      <3p>  3    3 / [??]  3    3
+      <3p>  3    3 / [4p]  3    3
+      <3p>  3    3 / [??]  3    3
+      <3p>  3    3 / [3p]  3    3
+      """
+  })
+}
+
+test "a pinned throw can't be cleared or replaced until it's unpinned" with scenarios {
+  with_game(() => {
+    expect throws_told("3p 3\npin b1\nclear b1\nb1 3p\nb1 3\nb1 9\nunpin b1\nb1 3p\n") == """
+      [3p]  3    3 / [3 ]  3    3
+      [3p]  3    3 / <3 >  3    3
+      Ben's throw on beat 1 is pinned.
+      Ben's throw on beat 1 is pinned.
+      Ben's throw on beat 1 is pinned.
+      Ben's throw on beat 1 is pinned.
+      [3p]  3    3 / [3 ]  3    3
+      [3p]  3    3 / [3p]  3    3
+      """
+  })
+}
+
+test "each refusal of pin or unpin says why, and leaves nothing to undo" with scenarios {
+  with_game(() => {
+    expect throws_told("pin a1\npin a2\nunpin b3\npin a4\nunpin b0\npin\nunpin a1\nundo\n") == """
+      Ann has no throw on beat 1 to pin.
+      Ann's throw on beat 2 is part of the puzzle, and can't change.
+      Ben's throw on beat 3 is part of the puzzle, and can't change.
+      There's no beat 4. The table has beats 1 to 3.
+      There's no beat 0. The table has beats 1 to 3.
+      That isn't a throw or a command. Type help to see them.
+      [??]  3    3 / [  ]  3    3
+      There's nothing to undo.
+      """
+  })
+}
+
+test "undo takes back pins in order, and skips lines that changed nothing" with scenarios {
+  with_game(() => {
+    expect throws_told("3p\npin a1\nPIN A1\nclear\nunpin a1\nundo\nundo\nundo\nundo\n") == """
+      [3p]  3    3 / [??]  3    3
+      <3p>  3    3 / [??]  3    3
+      <3p>  3    3 / [??]  3    3
+      <3p>  3    3 / [??]  3    3
+      [3p]  3    3 / [??]  3    3
+      <3p>  3    3 / [??]  3    3
+      [3p]  3    3 / [??]  3    3
+      [??]  3    3 / [  ]  3    3
+      There's nothing to undo.
+      """
+  })
+}
+
+test "each puzzle keeps its pins while the player tries others" with scenarios {
+  with_game(() => {
+    expect throws_told("puzzle 9\nb6 0\npin b6\n4 3\npuzzle 1\n3p\npuzzle 9\nclear\nundo\n") == """
+      [??] [  ]  4    4p  [  ]  4 / [  ] [  ]  4   [  ]  3p  [  ]
+      [??] [  ]  4    4p  [  ]  4 / [  ] [  ]  4   [  ]  3p  [0 ]
+      [??] [  ]  4    4p  [  ]  4 / [  ] [  ]  4   [  ]  3p  <0 >
+      [4 ] [??]  4    4p  [  ]  4 / [3 ] [  ]  4   [  ]  3p  <0 >
+      [??]  3    3 / [  ]  3    3
+      [3p]  3    3 / [??]  3    3
+      [4 ] [??]  4    4p  [  ]  4 / [3 ] [  ]  4   [  ]  3p  <0 >
+      [??] [  ]  4    4p  [  ]  4 / [  ] [  ]  4   [  ]  3p  <0 >
+      [4 ] [??]  4    4p  [  ]  4 / [3 ] [  ]  4   [  ]  3p  <0 >
+      """
+  })
+}
+
+test "loading a puzzle again keeps its pins just when it keeps its throws" with scenarios {
+  with_game(() => {
+    write_file("shop.txt", swap_shop)
+    write_file("tip.txt", swap_shop.replace("fast", "slow"))
+    write_file("tray.txt", swap_shop.replace("2p 3 3p 4p", "4p 3p 3 2p"))
+    input = "load shop.txt\nb2 2p\npin b2\nload tip.txt\nclear b2\nload tray.txt\nundo\n"
+    expect throws_told(input) == """
+      Loaded puzzle 12: Swap Shop (1 solution)
+      [??]  3 / 3   [  ]
+      [??]  3 / 3   [2p]
+      [??]  3 / 3   <2p>
+      Loaded puzzle 12: Swap Shop (1 solution)
+      [??]  3 / 3   <2p>
+      Ben's throw on beat 2 is pinned.
+      Loaded puzzle 12: Swap Shop (1 solution)
+      [??]  3 / 3   [  ]
+      There's nothing to undo.
+      """
+  })
+}
+
+test "a hint says to unpin a wrong throw before it says to clear it" with scenarios {
+  with_game(() => {
+    expect throws_told("b1 4p\npin b1\nhint\nunpin b1\nhint\n") == """
+      [??]  3    3 / [4p]  3    3
+      [??]  3    3 / <4p>  3    3
+      Hint: Ben's throw on beat 1 is wrong. Type unpin b1
+      [??]  3    3 / [4p]  3    3
+      Hint: Ben's throw on beat 1 is wrong. Type clear b1
+      """
+  })
+}

@@ -47,3 +47,14 @@ a1 3' | head -n 20000
 } | "$PROGRAM" | tail -n 2 > out
 test "$(cat out)" = "Next blank, a1: on beat 1, Ann's right hand catches red.
 There's nothing to undo."
+
+# The same, with pins.
+{
+  echo 3p
+  yes 'pin a1
+unpin a1' | head -n 20000
+  yes undo | head -n 20002
+} | "$PROGRAM" > out
+test "$(grep -c '<3p>' out)" = 20000
+test "$(tail -n 2 out)" = "Next blank, a1: on beat 1, Ann's right hand catches red.
+There's nothing to undo."
