@@ -16,6 +16,10 @@ pub type Refusal =
   | none_left(Throw)
   | nothing_to_pin(Hand)
 
+pub spec fn Puzzle.has_blank(self, hand: Hand) -> Bool {
+  1 <= hand.beat <= @given.size / 2 and @given[hand.turn()] is none
+}
+
 // Refuses a hand that isn't one of the puzzle's blanks.
 fn Puzzle.turn_of_blank(self, hand: Hand) -> Int {
   if not (1 <= hand.beat <= @beats()) { fail Refusal.no_such_beat(hand.beat) }
@@ -41,6 +45,11 @@ pub type Board {
       <= @puzzle.supply.count(each => each == throw)
   }
 
+  // Only a throw of the player's is ever pinned.
+  claim every hand in @pins {
+    @puzzle.has_blank(hand) and @routine[hand.turn()] is not none
+  }
+
 pub spec fn uses(routine: [Throw?], throw: Throw) -> Int { routine.count(entry => entry == throw) }
 
 // Whether `fuller` is `routine`, with any number of its blanks filled.
@@ -60,6 +69,7 @@ pub proof fn filling_adds_uses(routine: [Throw?], fuller: [Throw?]) {
 
 pub fn Board.new(take puzzle: Puzzle) -> Board {
   claim result.puzzle == old puzzle and result.routine == old puzzle.given
+  claim result.pins.size == 0
 
   Board { routine: puzzle.given, puzzle, pins: Set() }
 }
@@ -105,10 +115,9 @@ pub fn Board.first_blank(self) -> Hand? {
 
 // Puts a throw in one of the puzzle's blanks, or empties it. What was there returns to the tray.
 pub fn Board.set(edit self, hand: Hand, entry: Throw?) {
-  claim @puzzle == old @puzzle
+  claim @puzzle == old @puzzle and identical(@pins, old @pins)
   claim succeeds
-    == (1 <= hand.beat <= @puzzle.given.size / 2
-      and @puzzle.given[hand.turn()] is none
+    == (@puzzle.has_blank(hand)
       and not @pins.has(hand)
       and (entry is none
         or entry is some(throw)
@@ -139,22 +148,44 @@ pub fn Board.set(edit self, hand: Hand, entry: Throw?) {
   @routine[turn] = entry
 }
 
+// Whether this is `other` in everything, except perhaps in whether this hand is pinned.
+pub spec fn Board.is_same_but_for_pin(self, other: Board, hand: Hand) -> Bool {
+  @puzzle == other.puzzle
+    and @routine == other.routine
+    and every each: Hand { each == hand or @pins.has(each) == other.pins.has(each) }
+}
+
 pub fn Board.pin(edit self, hand: Hand) {
+  claim succeeds == (@puzzle.has_blank(hand) and @routine[hand.turn()] is not none)
+  claim @is_same_but_for_pin(old self, hand) and @pins.has(hand) == succeeds
+
   if @routine[@puzzle.turn_of_blank(hand)] is none { fail Refusal.nothing_to_pin(hand) }
   @pins.add(hand)
 }
 
 pub fn Board.unpin(edit self, hand: Hand) {
+  claim succeeds == @puzzle.has_blank(hand)
+  claim @is_same_but_for_pin(old self, hand) and not @pins.has(hand)
+
   _ = @puzzle.turn_of_blank(hand)
   @pins.swap_remove(hand)
 }
 
+pub spec fn Board.with_no_pins(self) -> Board { Board { ..self, pins: Set() } }
+
 // This board, with each blank emptied unless it's pinned.
 pub fn Board.cleared(self) -> Board {
+  claim result.puzzle == @puzzle and identical(result.pins, @pins)
+  claim every turn, entry in result.routine {
+    is_kept = @puzzle.given[turn] is not none or any hand in @pins { hand.turn() == turn }
+    entry == if is_kept { @routine[turn] } else { none }
+  }
+
   routine = List.filled_by(@routine.size, turn => {
     if @pins.has(Hand.of_turn(turn)) { @routine[turn] } else { @puzzle.given[turn] }
   })
 
+  proof filling_adds_uses(routine, @routine)
   Board { ..self, routine }
 }
 
@@ -175,4 +206,11 @@ pub fn Board.rehearse(self) -> Rehearsal {
   }
 
   rehearsal.rehearse(@puzzle.goal, @routine)
+}
+
+// A rehearsal has the flights and the verdict.
+pub proof fn pins_change_no_tray_or_rehearsal(a: Board, b: Board) {
+  require a.puzzle == b.puzzle, a.routine == b.routine
+  claim a.tray() == b.tray()
+  claim a.rehearse() == b.rehearse()
 }

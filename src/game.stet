@@ -64,6 +64,17 @@ type Attempt { board: Board, earlier: List<Board> = [], was_solved: Bool }
   claim every board in @earlier { board.puzzle == @board.puzzle }
   claim @was_solved or (not @board.wins() and every board in @earlier { not board.wins() })
 
+  // Undo never moves a pinned throw.
+  claim every at, board in @earlier { may_undo(@earlier.get(at + 1) else @board, board) }
+
+// Whether going back keeps each pinned throw in place, and frees one only as its sole change.
+spec fn may_undo(now: Board, before: Board) -> Bool {
+  every hand in now.pins {
+    before.routine.get(hand.turn()) == now.routine.get(hand.turn())
+      and (before.pins.has(hand) or before.is_same_but_for_pin(now, hand))
+  }
+}
+
 fn Attempt.new(puzzle: Puzzle) -> Attempt {
   board = Board.new(puzzle)
   Attempt { was_solved: board.rehearse().verdict is :won, board }
@@ -114,6 +125,19 @@ pub fn Game.respond(edit self, command: Command) -> List<Text> {
   claim @levels == old @levels
   claim every level, attempt in @attempts { level == old @level or attempt == old @attempts[level] }
 
+  // A pinned throw never moves. It's freed only by unpin, or by an undo that does nothing else.
+  claim every hand in (old self).board().pins {
+    now = @attempts[old @level].board
+    now.routine[hand.turn()] == (old self).board().routine[hand.turn()]
+      and (now.pins.has(hand)
+        or command == :unpin(hand)
+        or (command is :undo and now.is_same_but_for_pin((old self).board(), hand)))
+  }
+
+  claim if command is :pin(hand) | :unpin(hand) {
+    @level == old @level and @board().is_same_but_for_pin((old self).board(), hand)
+  }
+
   @run(command) catch refusal {
     match refusal {
       board.Refusal(reason) => [commentary.refusal_line(reason, @board())]
@@ -143,7 +167,7 @@ fn Game.run(edit self, command: Command) -> List<Text> {
 }
 
 fn Game.change_to(edit self, take changed: Board) -> List<Text> {
-  proved require changed.puzzle == @board().puzzle
+  proved require changed.puzzle == @board().puzzle and may_undo(changed, @board())
 
   edit attempt = @attempts[@level]
   if changed.rehearse().verdict is :won { attempt.was_solved = true }
@@ -182,13 +206,14 @@ spec fn Game.has_taken_in(self, entries: [Entry], before: Game) -> Bool {
     }
 }
 
-// A level keeps its throws, history and solved mark just when its puzzle is the same.
+// A level keeps its throws, pins, history and solved mark just when its puzzle is the same.
 spec fn Game.is_kept_or_fresh(self, level: Int, before: Game) -> Bool {
   attempt = @attempts[level]
   if @still_has(level, before) {
     attempt == before.attempts[level]
   } else {
     attempt.board.routine == attempt.board.puzzle.given
+      and attempt.board.pins.size == 0
       and attempt.earlier.size == 0
       and attempt.was_solved == attempt.board.wins()
   }

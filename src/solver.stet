@@ -15,8 +15,9 @@ pub type Hint =
   | already_solved
   | unsolvable
 
+// An answer has no pins, or each winning routine would count once for every way to pin it.
 pub spec fn solves(answer: Board, puzzle: Puzzle) -> Bool {
-  answer.puzzle == puzzle and answer.wins()
+  answer.puzzle == puzzle and answer.wins() and answer.pins.size == 0
 }
 
 pub spec fn can_be_won(puzzle: Puzzle) -> Bool {
@@ -50,6 +51,11 @@ pub fn hint(board: Board) -> Hint {
       }
   }
 
+  // A pin never gets in the way of what a hint says to do.
+  claim if result is :take_back(hand) | :place(hand, _) { not board.pins.has(hand) }
+  claim if result is :unpin(hand) { board.pins.has(hand) }
+
+  prove if board.wins() { completes(board.with_no_pins(), board) }
   answers = solutions(board.puzzle)
   nearest = answers.min_by(answer => wrong_turns(board, answer).size) else return :unsolvable
   if wrong_turns(board, nearest).first() is some(turn) {
@@ -115,6 +121,7 @@ pub fn count_solutions(puzzle: Puzzle) -> Size {
 // Fills the blanks in reading order, going on from `air`, where the throws so far have left the
 // clubs. `kinds` has each of the supply's throws once.
 fn completions(board: Board, air: Air, kinds: [Throw]) -> List<Board> {
+  proved require board.pins.size == 0
   proved require air.turn <= board.routine.size
     and every turn in 0..air.turn { board.routine[turn] is not none }
   proved require kinds.all_distinct(kind => kind)
