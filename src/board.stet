@@ -185,7 +185,6 @@ pub fn Board.cleared(self) -> Board {
     if @pins.has(Hand.of_turn(turn)) { @routine[turn] } else { @puzzle.given[turn] }
   })
 
-  proof filling_adds_uses(routine, @routine)
   Board { ..self, routine }
 }
 

@@ -55,6 +55,7 @@ pub fn hint(board: Board) -> Hint {
   claim if result is :take_back(hand) | :place(hand, _) { not board.pins.has(hand) }
   claim if result is :unpin(hand) { board.pins.has(hand) }
 
+  // A winning board is among the solutions, once its pins are taken out.
   prove if board.wins() { completes(board.with_no_pins(), board) }
   answers = solutions(board.puzzle)
   nearest = answers.min_by(answer => wrong_turns(board, answer).size) else return :unsolvable
@@ -148,6 +149,7 @@ fn completions(board: Board, air: Air, kinds: [Throw]) -> List<Board> {
     }
   } by {
     if answer.routine[blank] is some(throw) {
+      // The answer keeps within the supply, so the board does with just this one of its throws.
       filling_adds_uses(board.routine.with_item_at(blank, throw), answer.routine)
     }
   }
