@@ -41,7 +41,9 @@ It reads and prints whole lines, so it also works in a pipe. This solves the fir
 
 A juggler with n clubs is steady if exactly one club is due on each of the n beats after the bar.
 
-Type throws, such as `3p 3`, to fill the next blanks, or `a1 3p` to fill Ann's blank on beat 1 (`b1` is Ben's). The other commands are `clear a1`, `clear`, `undo`, `hint`, `next`, `list`, `puzzle 5`, `load FILE`, `show`, `help` and `quit`. Clubs are in color on a terminal, unless `NO_COLOR` is set.
+Type throws, such as `3p 3`, to fill the next blanks, or `a1 3p` to fill Ann's blank on beat 1 (`b1` is Ben's). The other commands are `clear a1`, `clear`, `pin a1`, `unpin a1`, `undo`, `hint`, `next`, `list`, `puzzle 5`, `load FILE`, `show`, `help` and `quit`. Clubs are in color on a terminal, unless `NO_COLOR` is set.
+
+`pin a1` pins the throw that you've put in that blank, and it's then drawn as `<3p>` in place of `[3p]`. `clear` leaves it there, and `clear a1` and `a1 3` are refused. `unpin a1` frees it, and leaves it in place. `undo` takes back either, in order with your other changes. If a hint finds that a pinned throw is wrong, it tells you to unpin it.
 
 ## Writing your own puzzles
 
@@ -68,7 +70,7 @@ Empty lines and those that start with `#` are skipped. Spaces around lines and v
 
 New puzzles are numbered after those already there, up to 99 in all. The game prints a line for each, such as `Loaded puzzle 12: Swap Shop (1 solution)`, and opens the file's first. They work with every command and count toward the bow, and any solution wins. Nothing is saved.
 
-You can edit a file and load it again. A puzzle with the same title as a loaded one replaces it, under the same number. If at most its tip changed, it keeps its throws, undo history and solved mark. Otherwise it starts afresh.
+You can edit a file and load it again. A puzzle with the same title as a loaded one replaces it, under the same number. If at most its tip changed, it keeps its throws, pins, undo history and solved mark. Otherwise it starts afresh.
 
 If a file has a fault, or a puzzle with no solution, none of it is loaded. You're told of the first, as in `Can't load mine.txt, line 9: this puzzle has no solution.`
 
@@ -89,15 +91,22 @@ These hold for every routine, with one to four clubs for each juggler. src/ruleb
 - At a blank, the verdict has a warning if and only if several clubs are due in one hand, and it's made from the first such hand. Its words, and putting it on the screen, are only tested.
 
 **The blanks and the hints**
-- Each level keeps its own puzzle. The puzzle's own throws never change, and no throw is used more often than the puzzle supplies it. Any blank accepts any throw that isn't used up, and the tray has just those.
+- Each level keeps its own puzzle. The puzzle's own throws never change, and no throw is used more often than the puzzle supplies it. Any blank that isn't pinned accepts any throw that isn't used up, and the tray has just those.
 - A line whose throws are refused changes nothing, and no command but `load` changes a puzzle that isn't open.
 - The solver finds every winning way to fill a puzzle, once each, and nothing else.
 - A hint gives a throw only if the board can still be won with it. It calls a throw wrong only if it's the player's own, the board can't be won as it stands, and a solution has another throw there. It says that a puzzle is solved, or has no solution, just when that's so.
 
+**Pins**
+- Any throw of the player's can be pinned, and nothing else ever is. Any blank can be unpinned.
+- No command but `load` moves a pinned throw. Its pin goes only by `unpin` of that blank, or by an `undo` that changes nothing else on the board. For `load`, see below.
+- Pinning or unpinning changes no throw and no other pin, and the tray, the flights and the verdict don't depend on the pins. That the rest of the screen stays the same is only tested.
+- Clearing a board empties just the blanks that aren't pinned.
+- A hint never says to clear or fill a pinned blank, and says to unpin only a pinned throw that it calls wrong. Its words are only tested.
+
 **Loading**
 - Each puzzle that's read from a file has at least one solution, and the line that announces it is made from its number and its true count of solutions. The file's first is opened. That the puzzle is what the file says, and the line's words, are only tested.
-- A refused load changes nothing. A load that succeeds adds or replaces just the puzzles that were read, and every other keeps its number, throws, undo history and solved mark.
-- A puzzle that's replaced keeps its number. It keeps its play if its clubs, swap, rows and tray are the same, and otherwise starts afresh.
+- A refused load changes nothing. A load that succeeds adds or replaces just the puzzles that were read, and every other keeps its number, throws, pins, undo history and solved mark.
+- A puzzle that's replaced keeps its number. It keeps its play, pins included, if its clubs, swap, rows and tray are the same, and otherwise starts afresh.
 - The built-in puzzles are never replaced, and no two puzzles have the same title.
 
 The proofs stop short of reading and printing. They don't show that a command is carried out, that it's answered with the up-to-date screen, or that a call ends without a panic. They take each club's first owner and first beat from the same table as the code does.
@@ -105,9 +114,9 @@ The proofs stop short of reading and printing. They don't show that a command is
 ## What's only tested
 
 - The layout of the chart, the letters and `*` in its flights, and the beats, hands and clubs that a verdict's words name. These are read back for every rehearsal that the eleven puzzles can show, and for long random routines too. Its table is also compared with its flights.
-- Reading commands, which blank each typed throw goes in, undo, and the tray as it's printed. These are compared with a plain model of a sitting.
+- Reading commands, which blank each typed throw goes in, undo, and the pins and the tray as they're printed. These are compared with a plain model of a sitting. Which refusal `pin` or `unpin` gives is tested by examples.
 - That a line of throws is refused just when the screen shows a reason, and that the reason given is true, on random lines.
-- That each built-in puzzle has exactly one solution, by running the solver, and that typing what the hints say wins it. Following the hints is also tried on random puzzles.
+- That each built-in puzzle has exactly one solution, by running the solver, and that typing what the hints say wins it, even past wrong throws that are pinned. Following the hints is also tried on random puzzles.
 - Reading a file. Random puzzles are written in any case and spacing, and read back. Which files are refused, the line and the reason, and each limit are tested by examples. Loading again is also compared with a plain model.
 - That loading a puzzle or giving a hint takes under two seconds, on the slowest puzzles that a search for them found. Those took about a third of a second.
 - That steady jugglers can carry on with their plain throws, and unsteady ones can't. In the eleven puzzles and in random routines, the hand that's blamed is where they'd first go wrong.
