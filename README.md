@@ -76,49 +76,54 @@ If a file has a fault, or a puzzle with no solution, none of it is loaded. You'r
 
 ## What's proved
 
-These hold for every routine, with one to four clubs for each juggler. src/rulebook.stet states the rules apart from the code that applies them.
+These hold for every routine, with one to four clubs for each juggler. A *board* is a puzzle with your throws and pins in it, and a *rehearsal* is the game following the clubs through those throws. src/rulebook.stet states the rules apart from the code that applies them, though both take each club's first owner and first beat from one table.
+
+The proofs cover what the game decides, and stop short of reading and printing. It's only tested that your command or file is read correctly, that the command is carried out, and that you're then shown the up-to-date screen, with the right words, layout and colors. Nor is it proved that the game never crashes.
 
 **The juggling**
 - A rehearsal never gets past a hand that catches two clubs, throws one that it doesn't hold, rests as one lands or steals nothing.
 - No club appears, vanishes, is in two places or is left on the floor, and each is headed where the throws have sent it.
 - A rehearsal stops early only at the first blank or the first illegal throw, and the fault that it finds there is real. A collision lists all of its clubs, and no other.
 - A routine is judged a win if and only if every throw is legal, the named clubs have changed owners and both jugglers are steady.
-- If a legal routine doesn't win, the hand that's blamed is the first that doesn't get exactly one club in its juggler's steady beats, or that has a club due after them. If there's none, the club that's blamed is the first named one that hasn't changed owners.
+- If a legal routine isn't steady, the first hand that's off is blamed: one that doesn't get exactly one club on a steady beat, or that has a club due after those beats. If both jugglers are steady, the first named club that hasn't changed owners is blamed.
 
-**What the player is shown**
-- The screen says "Solved!" if and only if the board wins. A puzzle is listed as "(solved)" if and only if its board has won at some time since it last started afresh. The jugglers bow just when the board wins and every puzzle is solved.
-- The flights that the chart is drawn from are just those that the throws started, in order. A cell in a row of catches has the one club that reaches that hand, a dot if none does, or BANG if several do. A club that's stolen into a collision is in the thief's cell alone. After a collision or a drop, a `!` is given to just the clubs that reach that hand. Coloring these and laying them out on the page are only tested.
-- At a blank, the verdict has a warning if and only if several clubs are due in one hand, and it's made from the first such hand. Its words, and putting it on the screen, are only tested.
+**What you're shown**
+- The verdict is "Solved!" if and only if the board wins. A puzzle is marked as solved if and only if its board has won since it last started afresh. The jugglers bow just when the board wins and every puzzle is solved.
+- The record of flights, which the chart is drawn from, has every flight that the rehearsal started, in order, and no other.
+- A cell in a row of catches has the one club that reaches that hand, a dot if none does, or BANG if several do. A stolen club counts as reaching only the thief's hand.
+- After a collision or a drop, just the clubs that reach that hand get a `!`.
+- At a blank, the verdict has a warning if and only if several clubs are due in one hand, and it's about the first such hand.
 
 **The blanks and the hints**
-- Each level keeps its own puzzle. The puzzle's own throws never change, and no throw is used more often than the puzzle supplies it. Any blank that isn't pinned accepts any throw that isn't used up, and the tray has just those.
+- A puzzle's own throws never change, and no throw is used more often than the puzzle supplies it.
+- The tray has just the throws that aren't used up, and any blank that isn't pinned accepts any of them.
 - A line whose throws are refused changes nothing, and no command but `load` changes a puzzle that isn't open.
 - The solver finds every winning way to fill a puzzle, once each, and nothing else.
-- A hint gives a throw only if the board can still be won with it. It calls a throw wrong only if it's the player's own, the board can't be won as it stands, and a solution has another throw there. It says that a puzzle is solved, or has no solution, just when that's so.
+- A hint gives a throw only if the board can still be won with it. It says that a puzzle is solved, or has no solution, just when that's so.
+- A hint calls a throw of yours wrong only if the board can't be won as it stands, and some solution has another throw there. If a puzzle has several solutions, that throw may still be right in one of the others, even if you've pinned it.
 
 **Pins**
-- Any throw of the player's can be pinned, and nothing else ever is. Any blank can be unpinned.
-- No command but `load` moves a pinned throw. Its pin goes only by `unpin` of that blank, or by an `undo` that changes nothing else on the board. For `load`, see below.
-- Pinning or unpinning changes no throw and no other pin, and the tray, the flights and the verdict don't depend on the pins. That the rest of the screen stays the same is only tested.
+- Any throw of yours can be pinned, and nothing else ever is. Any blank can be unpinned.
+- Apart from `load`, no command moves a pinned throw, and its pin goes only by `unpin` of that blank, or by an `undo` that changes nothing else on the board.
+- Pinning or unpinning changes no throw and no other pin, and the tray, the flights and the verdict don't depend on the pins.
 - Clearing a board empties just the blanks that aren't pinned.
-- A hint never says to clear or fill a pinned blank, and says to unpin only a pinned throw that it calls wrong. Its words are only tested.
+- A hint never says to clear or fill a pinned blank, and says to unpin only a pinned throw that it calls wrong.
 
 **Loading**
-- Each puzzle that's read from a file has at least one solution, and the line that announces it is made from its number and its true count of solutions. The file's first is opened. That the puzzle is what the file says, and the line's words, are only tested.
+- Every puzzle that loads has at least one solution, and is announced with its number and its true count of solutions. The file's first is opened. That a good file is accepted, and that each puzzle is what the file says, are only tested.
 - A refused load changes nothing. A load that succeeds adds or replaces just the puzzles that were read, and every other keeps its number, throws, pins, undo history and solved mark.
-- A puzzle that's replaced keeps its number. It keeps its play, pins included, if its clubs, swap, rows and tray are the same, and otherwise starts afresh.
+- A puzzle that's replaced keeps its number. If its clubs, swap, rows and tray are the same, it also keeps its throws, pins, undo history and solved mark. Otherwise it starts afresh.
 - The built-in puzzles are never replaced, and no two puzzles have the same title.
-
-The proofs stop short of reading and printing. They don't show that a command is carried out, that it's answered with the up-to-date screen, or that a call ends without a panic. They take each club's first owner and first beat from the same table as the code does.
 
 ## What's only tested
 
 - The layout of the chart, the letters and `*` in its flights, and the beats, hands and clubs that a verdict's words name. These are read back for every rehearsal that the eleven puzzles can show, and for long random routines too. Its table is also compared with its flights.
 - Reading commands, which blank each typed throw goes in, undo, and the pins and the tray as they're printed. These are compared with a plain model of a sitting. Which refusal `pin` or `unpin` gives is tested by examples.
+- That pinning or unpinning changes nothing on the screen but that throw's brackets, on random boards.
 - That a line of throws is refused just when the screen shows a reason, and that the reason given is true, on random lines.
 - That each built-in puzzle has exactly one solution, by running the solver, and that typing what the hints say wins it, even past wrong throws that are pinned. Following the hints is also tried on random puzzles.
 - Reading a file. Random puzzles are written in any case and spacing, and read back. Which files are refused, the line and the reason, and each limit are tested by examples. Loading again is also compared with a plain model.
-- That loading a puzzle or giving a hint takes under two seconds, on the slowest puzzles that a search for them found. Those took about a third of a second.
+- That loading a puzzle or giving a hint takes under two seconds, on the slowest puzzles that a search for them found. Those took about a third of a second. That's for each puzzle, so a file of many takes longer.
 - That steady jugglers can carry on with their plain throws, and unsteady ones can't. In the eleven puzzles and in random routines, the hand that's blamed is where they'd first go wrong.
 - The shapes of the arcs, the colors, the rest of the screen and the other wording, by examples.
 
