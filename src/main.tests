@@ -675,3 +675,71 @@ test "a hint says to unpin a wrong throw before it says to clear it" with scenar
       """
   })
 }
+
+const open_house = """
+  title: Open House
+  clubs: 3 3
+  swap: red
+  ann: _ _
+  ben: _ _
+  tray: 2p 3 3 3p 3p 4p
+
+  """
+
+test "a hint keeps a pinned throw that can still win" with scenarios {
+  with_game(() => {
+    write_file("open.txt", open_house)
+    input = "load open.txt\nb1 4p\npin b1\nb2 3\nhint\nclear b2\nhint\n3p 3p 2p\n"
+    expect throws_told(input) == """
+      Loaded puzzle 12: Open House (4 solutions)
+      [??] [  ] / [  ] [  ]
+      [??] [  ] / [4p] [  ]
+      [??] [  ] / <4p> [  ]
+      [??] [  ] / <4p> [3 ]
+      Hint: Ben's throw on beat 2 is wrong. Type clear b2
+      [??] [  ] / <4p> [  ]
+      Hint: type a1 3p
+      [3p] [3p] / <4p> [2p]
+      """
+    expect played(input).contains("\nSolved!")
+  })
+}
+
+test "one pinned throw counts for more than several others" with scenarios {
+  with_game(() => {
+    write_file("open.txt", open_house)
+    expect throws_told("load open.txt\n3p 3 3 2p\nhint\npin a1\nhint\nunpin a1\nhint\n") == """
+      Loaded puzzle 12: Open House (4 solutions)
+      [??] [  ] / [  ] [  ]
+      [3p] [3 ] / [3 ] [2p]
+      Hint: Ann's throw on beat 1 is wrong. Type clear a1
+      <3p> [3 ] / [3 ] [2p]
+      Hint: Ben's throw on beat 1 is wrong. Type clear b1
+      [3p] [3 ] / [3 ] [2p]
+      Hint: Ann's throw on beat 1 is wrong. Type clear a1
+      """
+  })
+}
+
+test "if no solution keeps every pin, a hint gives up the fewest" with scenarios {
+  with_game(() => {
+    write_file("open.txt", open_house)
+    pinning = "load open.txt\n3p 3 3 2p\npin b1\npin b2\npin a1\n"
+    input = pinning + "hint\nunpin a1\nhint\nclear a1\nhint\n4p\n"
+    expect throws_told(input) == """
+      Loaded puzzle 12: Open House (4 solutions)
+      [??] [  ] / [  ] [  ]
+      [3p] [3 ] / [3 ] [2p]
+      [3p] [3 ] / <3 > [2p]
+      [3p] [3 ] / <3 > <2p>
+      <3p> [3 ] / <3 > <2p>
+      Hint: Ann's throw on beat 1 is wrong. Type unpin a1
+      [3p] [3 ] / <3 > <2p>
+      Hint: Ann's throw on beat 1 is wrong. Type clear a1
+      [??] [3 ] / <3 > <2p>
+      Hint: type a1 4p
+      [4p] [3 ] / <3 > <2p>
+      """
+    expect played(input).contains("\nSolved!")
+  })
+}
