@@ -29,6 +29,11 @@ pub spec fn completes(answer: Board, board: Board) -> Bool {
   solves(answer, board.puzzle) and fills(answer.routine, board.routine)
 }
 
+spec fn keeps_pins(answer: Board, board: Board) -> Bool {
+  solves(answer, board.puzzle)
+    and every hand in board.pins { answer.routine[hand.turn()] == board.routine[hand.turn()] }
+}
+
 // Wrong throws come first, since one of them may be needed somewhere else.
 pub fn hint(board: Board) -> Hint {
   claim (result is :already_solved) == board.wins()
@@ -54,6 +59,11 @@ pub fn hint(board: Board) -> Hint {
   // A pin never gets in the way of what a hint says to do.
   claim if result is :take_back(hand) | :place(hand, _) { not board.pins.has(hand) }
   claim if result is :unpin(hand) { board.pins.has(hand) }
+
+  // The player is never told to give up a pin while they could win with all of theirs.
+  claim if result is :unpin(_) {
+    every answer: Board { not keeps_pins(answer, board) }
+  }
 
   // A winning board is among the solutions, once its pins are taken out.
   prove if board.wins() { completes(board.with_no_pins(), board) }

@@ -76,7 +76,8 @@ test "following the hints wins players' puzzles too" (pattern: Pattern, seed: u3
   expect_hints_to_win(plays.random_puzzle(pattern, edit rng) else return, edit rng)
 }
 
-fn expect_hints_to_win(puzzle: Puzzle, edit rng: random.Rng) {
+// Fills most of the blanks with any throws from the tray, and pins about half of those.
+fn random_board(puzzle: Puzzle, edit rng: random.Rng) -> Board {
   var board = Board.new(puzzle)
   for turn in 0..board.routine.size {
     if board.routine[turn] is none and rng.below(4) > 0 {
@@ -84,6 +85,12 @@ fn expect_hints_to_win(puzzle: Puzzle, edit rng: random.Rng) {
       if board.routine[turn] is not none and rng.below(2) == 0 { board.pin(Hand.of_turn(turn)) }
     }
   }
+
+  board
+}
+
+fn expect_hints_to_win(puzzle: Puzzle, edit rng: random.Rng) {
+  var board = random_board(puzzle, edit rng)
 
   // Each blank needs at most one hint to empty it, and one to fill it. A pin may need one more.
   for _ in 0..2 * board.puzzle.given.count(entry => entry is none) + board.pins.size {
@@ -96,4 +103,54 @@ fn expect_hints_to_win(puzzle: Puzzle, edit rng: random.Rng) {
   }
 
   expect board.rehearse().verdict == :won and hint(board) == :already_solved
+}
+
+// Those of the answers that keep the most of the board's throws in these hands.
+fn keeping_most(answers: [Board], board: Board, hands: [Hand]) -> List<Board> {
+  kept = answers.map(answer => {
+    hands.count(hand => answer.routine[hand.turn()] == board.routine[hand.turn()])
+  })
+
+  var best = List<Board>()
+  for at, answer in answers {
+    if kept.max() == kept[at] { best.push(answer) }
+  }
+
+  best
+}
+
+// Narrows the solutions down by the pins and then by the throws, and goes by the first that's left.
+fn modeled_hint(board: Board, answers: [Board]) -> Hint {
+  hands = List.filled_by(board.routine.size, turn => Hand.of_turn(turn))
+  filled = hands.filter(hand => board.routine[hand.turn()] is not none)
+  chosen = keeping_most(keeping_most(answers, board, board.pins.keys()), board, filled)[0]
+  for hand in filled {
+    if chosen.routine[hand.turn()] != board.routine[hand.turn()] {
+      return if board.pins.has(hand) { :unpin(hand) } else { :take_back(hand) }
+    }
+  }
+
+  blank = hands.first_where(hand => not filled.has(hand)) else return :already_solved
+  :place(blank, chosen.routine[blank.turn()] else panic("a solution has no blanks"))
+}
+
+// Puzzles with many solutions, which few random ones have.
+const open_puzzles: List<Puzzle> = [
+  levels.puzzle(Pattern { ann: 3, ben: 3 }, [:red], "_ _", "_ _", "2p 3 3 3p 3p 4p"),
+  levels.puzzle(Pattern { ann: 3, ben: 3 }, [:red], "_ _ _", "_ _ _", "2 2p 3 3 3p 3p 4 4p"),
+  levels.puzzle(Pattern { ann: 2, ben: 1 }, [:red], "_ 2 _", "_ _ _", "0 1 1 1p 1s 2 2p 2p"),
+]
+
+test "a hint goes by the solution that keeps the most pins, and then throws" (seed: u32) {
+  var rng = random.new(seed)
+  puzzle = open_puzzles[rng.below(open_puzzles.size)]
+  answers = solutions(puzzle)
+  expect answers.size >= 4
+  board = random_board(puzzle, edit rng)
+  expect hint(board) == modeled_hint(board, answers)
+}
+
+test "following the hints wins a puzzle that has many solutions" (seed: u32) {
+  var rng = random.new(seed)
+  expect_hints_to_win(open_puzzles[rng.below(open_puzzles.size)], edit rng)
 }
