@@ -1,7 +1,7 @@
 # Notes
 
 ## Open questions
-- **What should a hint say of a wrong throw that's pinned?** It used to end `Type clear b1`, which a pin refuses, so following the hints wouldn't win (rule 7). Here it says `Hint: Ben's throw on beat 1 is wrong. Type unpin b1`, and the next hint says to clear it.
+None.
 
 ## Rules that must always hold
 1. No hand catches two clubs on one beat.
@@ -15,6 +15,7 @@
 9. A refused load changes nothing, and no load disturbs a puzzle that its file doesn't name.
 10. A pinned throw stays where it is until I unpin it, undo its pin or load a changed puzzle over it.
 11. Pinning or unpinning never changes the tray, the flights or the verdict.
+12. A hint never tells me to unpin a throw while some solution keeps all of my pins.
 
 ## Other rules
 - In a steal, an empty hand snatches the club that's in the air and due in the partner's hand on the next beat, and throws it to its own juggler. So a steal moves a catch one beat earlier, and leaves the partner a gap.
@@ -35,7 +36,8 @@
 - Every puzzle is open from the start. Each keeps its own throws, pins and undo history until the program ends or a load changes it, and nothing is saved.
 - A puzzle stays marked as solved if its throws are changed afterward.
 - A hint names a wrong throw before it gives a right one, and never changes the table.
-- Any solution wins. A hint goes by the solution that keeps the most of the player's throws, and a pinned throw counts no more than another.
+- If the wrong throw is pinned, the hint says to unpin it, as in `Hint: Ben's throw on beat 1 is wrong. Type unpin b1`.
+- Any solution wins. A hint goes by a solution that keeps the most pinned throws, and among those, by one that keeps the most of the player's throws. If several are left, it goes by the first, comparing blanks in reading order and throws in the tray's. It names the first throw in reading order that the solution doesn't keep.
 - Words agree with their numbers: `1 club`, `on beat 4`, `only beat 1`, `1 solution`.
 - Loading a puzzle or giving a hint takes two seconds at most.
 - A refused file gets the first fault met in reading. A file's size is met first. A title that's built in, repeated or one too many is met at its own line, and having no solution is met once the tray has been read.

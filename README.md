@@ -43,7 +43,7 @@ A juggler with n clubs is steady if exactly one club is due on each of the n bea
 
 Type throws, such as `3p 3`, to fill the next blanks, or `a1 3p` to fill Ann's blank on beat 1 (`b1` is Ben's). The other commands are `clear a1`, `clear`, `pin a1`, `unpin a1`, `undo`, `hint`, `next`, `list`, `puzzle 5`, `load FILE`, `show`, `help` and `quit`. Clubs are in color on a terminal, unless `NO_COLOR` is set.
 
-`pin a1` pins the throw that you've put in that blank, and it's then drawn as `<3p>` in place of `[3p]`. `clear` leaves it there, and `clear a1` and `a1 3` are refused. `unpin a1` frees it, and leaves it in place. `undo` takes back either, in order with your other changes. If a hint finds that a pinned throw is wrong, it tells you to unpin it.
+`pin a1` pins the throw that you've put in that blank, and it's then drawn as `<3p>` in place of `[3p]`. `clear` leaves it there, and `clear a1` and `a1 3` are refused. `unpin a1` frees it, and leaves it in place. `undo` takes back either, in order with your other changes. A hint goes by a solution that keeps as many of your pinned throws as any does, and if it finds that one is wrong, it tells you to unpin it.
 
 ## Writing your own puzzles
 
@@ -100,14 +100,14 @@ The proofs cover what the game decides, and stop short of reading and printing. 
 - A line whose throws are refused changes nothing, and no command but `load` changes a puzzle that isn't open.
 - The solver finds every winning way to fill a puzzle, once each, and nothing else.
 - A hint gives a throw only if the board can still be won with it. It says that a puzzle is solved, or has no solution, just when that's so.
-- A hint calls a throw of yours wrong only if the board can't be won as it stands, and some solution has another throw there. If a puzzle has several solutions, that throw may still be right in one of the others, even if you've pinned it.
+- A hint calls a throw of yours wrong only if the board can't be won as it stands, and some solution has another throw there. If a puzzle has several solutions, that throw may still be right in one of the others.
 
 **Pins**
 - Any throw of yours can be pinned, and nothing else ever is. Any blank can be unpinned.
 - Apart from `load`, no command moves a pinned throw, and its pin goes only by `unpin` of that blank, or by an `undo` that changes nothing else on the board.
 - Pinning or unpinning changes no throw and no other pin, and the tray, the flights and the verdict don't depend on the pins.
 - Clearing a board empties just the blanks that aren't pinned.
-- A hint never says to clear or fill a pinned blank, and says to unpin only a pinned throw that it calls wrong.
+- A hint never says to clear or fill a pinned blank, and says to unpin only a pinned throw that it calls wrong. It never says to unpin while some solution keeps all of your pins.
 
 **Loading**
 - Every puzzle that loads has at least one solution, and is announced with its number and its true count of solutions. The file's first is opened. That a good file is accepted, and that each puzzle is what the file says, are only tested.
@@ -122,6 +122,7 @@ The proofs cover what the game decides, and stop short of reading and printing. 
 - That pinning or unpinning changes nothing on the screen but that throw's brackets, on random boards.
 - That a line of throws is refused just when the screen shows a reason, and that the reason given is true, on random lines.
 - That each built-in puzzle has exactly one solution, by running the solver, and that typing what the hints say wins it, even past wrong throws that are pinned. Following the hints is also tried on random puzzles.
+- That a hint goes by the solution that keeps the most pinned throws, and then the most throws. It's compared with a plain model, on random boards of puzzles with many solutions.
 - Reading a file. Random puzzles are written in any case and spacing, and read back. Which files are refused, the line and the reason, and each limit are tested by examples. Loading again is also compared with a plain model.
 - That loading a puzzle or giving a hint takes under two seconds, on the slowest puzzles that a search for them found. Those took about a third of a second. That's for each puzzle, so a file of many takes longer.
 - That steady jugglers can carry on with their plain throws, and unsteady ones can't. In the eleven puzzles and in random routines, the hand that's blamed is where they'd first go wrong.

@@ -67,8 +67,7 @@ pub fn hint(board: Board) -> Hint {
 
   // A winning board is among the solutions, once its pins are taken out.
   prove if board.wins() { completes(board.with_no_pins(), board) }
-  answers = solutions(board.puzzle)
-  nearest = answers.min_by(answer => wrong_turns(board, answer).size) else return :unsolvable
+  nearest = nearest_solution(board) else return :unsolvable
   if wrong_turns(board, nearest).first() is some(turn) {
     hand = Hand.of_turn(turn)
     return if board.pins.has(hand) { :unpin(hand) } else { :take_back(hand) }
@@ -78,11 +77,47 @@ pub fn hint(board: Board) -> Hint {
   :place(blank, nearest.routine[blank.turn()] else panic("a solution has no blanks"))
 }
 
+// Of those that cost the player equally little, this is the first that the search finds.
+fn nearest_solution(board: Board) -> Board? {
+  claim (result is not none) == can_be_won(board.puzzle)
+  claim if result is some(nearest) {
+    solves(nearest, board.puzzle)
+      and (completes(nearest, board) or every answer: Board { not completes(answer, board) })
+      and (keeps_pins(nearest, board) or every answer: Board { not keeps_pins(answer, board) })
+  }
+
+  answers = solutions(board.puzzle)
+  nearest = try answers.min_by(answer => losses(board, answer))
+  prove every answer in answers { losses(board, nearest).0 <= losses(board, answer).0 }
+  prove keeps_pins(nearest, board) or every answer in answers { not keeps_pins(answer, board) }
+  prove every answer: Board {
+    if keeps_pins(answer, board) {
+      answers.has(answer) and any found in answers { keeps_pins(found, board) }
+    }
+  }
+
+  nearest
+}
+
+// How many pinned throws the player would give up for this answer, and then how many in all.
+fn losses(board: Board, answer: Board) -> (Int, Int) {
+  proved require solves(answer, board.puzzle)
+  claim result.0 >= 0 and (result.0 == 0) == keeps_pins(answer, board)
+  claim result.0 <= result.1 and (result.1 == 0) == completes(answer, board)
+
+  wrong = wrong_turns(board, answer)
+  (wrong.count(turn => board.pins.has(Hand.of_turn(turn))), wrong.size)
+}
+
 fn wrong_turns(board: Board, answer: Board) -> List<Size> {
   proved require answer.puzzle == board.puzzle
   claim (result.size == 0) == fills(answer.routine, board.routine)
   claim every turn in result {
     board.routine.get(turn) is some(some(throw)) and answer.routine[turn] != throw
+  }
+
+  claim every hand in board.pins {
+    answer.routine[hand.turn()] == board.routine[hand.turn()] or result.has(hand.turn())
   }
 
   var turns = List<Size>()
