@@ -393,6 +393,7 @@ test "a puzzle that's loaded again keeps its play only if it's the same" with sc
         > 12  Swap Shop (solved)
           13  Open House
         Loaded puzzle 12: Swap Shop (1 solution)
+        Puzzle 12 has changed, so it starts afresh.
         Puzzle 12 of 13: Swap Shop
         Tip:  One pass is fast.
         Tray: 2p  4  4p
@@ -658,6 +659,7 @@ test "loading a puzzle again keeps its pins just when it keeps its throws" with 
       [??]  3 / 3   <2p>
       Ben's throw on beat 2 is pinned.
       Loaded puzzle 12: Swap Shop (1 solution)
+      Puzzle 12 has changed, so it starts afresh.
       [??]  3 / 3   [  ]
       There's nothing to undo.
       """
@@ -741,5 +743,36 @@ test "if no solution keeps every pin, a hint gives up the fewest" with scenarios
       [4p] [3 ] / <3 > <2p>
       """
     expect played(input).contains("\nSolved!")
+  })
+}
+
+test "a load says which puzzles start afresh, played or not" with scenarios {
+  with_game(() => {
+    write_file("pack.txt", swap_shop + open_house)
+    edited = swap_shop.replace("2p 3 3p 4p", "4p 3p 3 2p")
+      + open_house.replace("clubs:", "tip: Many ways.\nclubs:")
+      + swap_shop.replace("Swap Shop", "Second Shop")
+    write_file("edit.txt", edited)
+    input = "load pack.txt\n4p 2p\npin a1\nload pack.txt\nload edit.txt\nundo\nload pack.txt\n"
+    expect throws_told(input) == """
+      Loaded puzzle 12: Swap Shop (1 solution)
+      Loaded puzzle 13: Open House (4 solutions)
+      [??]  3 / 3   [  ]
+      [4p]  3 / 3   [2p]
+      <4p>  3 / 3   [2p]
+      Loaded puzzle 12: Swap Shop (1 solution)
+      Loaded puzzle 13: Open House (4 solutions)
+      <4p>  3 / 3   [2p]
+      Loaded puzzle 12: Swap Shop (1 solution)
+      Puzzle 12 has changed, so it starts afresh.
+      Loaded puzzle 13: Open House (4 solutions)
+      Loaded puzzle 14: Second Shop (1 solution)
+      [??]  3 / 3   [  ]
+      There's nothing to undo.
+      Loaded puzzle 12: Swap Shop (1 solution)
+      Puzzle 12 has changed, so it starts afresh.
+      Loaded puzzle 13: Open House (4 solutions)
+      [??]  3 / 3   [  ]
+      """
   })
 }
