@@ -219,13 +219,31 @@ spec fn Game.is_kept_or_fresh(self, level: Int, before: Game) -> Bool {
   }
 }
 
-// Whether the first entry is open, and `lines` start with each one's number and solutions.
-spec fn Game.announces(self, lines: [Text], entries: [Entry]) -> Bool {
-  lines.size >= entries.size and every at, entry in entries {
-    any level, now in @levels {
+// Each entry is announced in one line, or in two if it changes a puzzle that the game has.
+spec fn Game.lines_to_announce(self, entries: [Entry]) -> Int {
+  entries.size + entries.count(entry => {
+    any known in @levels {
+      known.title == entry.level.title and known.puzzle != entry.level.puzzle
+    }
+  })
+}
+
+// Whether the first entry is open, and `lines` start with each one's number and solutions. A line
+// follows that just when a puzzle's play was lost, and says so.
+spec fn Game.announces(self, lines: [Text], entries: [Entry], before: Game) -> Bool {
+  every at, entry in entries {
+    first = before.lines_to_announce(entries[..at])
+    next = before.lines_to_announce(entries[..at + 1])
+    next <= lines.size and any level, now in @levels {
       now == entry.level
-        and lines[at] == loaded_line(level + 1, entry)
+        and lines[first] == loaded_line(level + 1, entry)
         and (at > 0 or level == @level)
+        and if level < before.levels.size and not @still_has(level, before) {
+          next == first + 2
+            and lines[first + 1] == "Puzzle {level + 1} has changed, so it starts afresh."
+        } else {
+          next == first + 1
+        }
     }
   }
 }
@@ -235,7 +253,9 @@ pub fn Game.load(edit self, contents: [u8]) -> List<Text> {
   claim if fails { identical(self, old self) }
   claim if succeeds {
     loaded = puzzle_file.read(contents, old @levels)
-    @has_taken_in(loaded, old self) and @announces(result, loaded)
+    @has_taken_in(loaded, old self)
+      and @announces(result, loaded, old self)
+      and result[(old self).lines_to_announce(loaded)..] == @screen()
   }
 
   entries = puzzle_file.read(contents, @levels)
@@ -245,7 +265,8 @@ pub fn Game.load(edit self, contents: [u8]) -> List<Text> {
 // Returns a line for each entry.
 fn Game.add_all(edit self, entries: [Entry]) -> List<Text> {
   proved require puzzle_file.are_fit_to_load(entries)
-  claim @has_taken_in(entries, old self) and @announces(result, entries)
+  claim @has_taken_in(entries, old self) and @announces(result, entries, old self)
+  claim result.size == (old self).lines_to_announce(entries)
 
   var lines = List<Text>()
   for at, entry in entries {

@@ -332,19 +332,23 @@ fn load_both(edit game: Game, edit shelf: List<Shelved>, file: [Written]) {
     return
   }
 
-  lines = game.load(text)
-  for at, written in file {
+  var told = List<Text>()
+  for written in file {
     if not shelf.any(kept => kept.written.name == written.name) { shelf.push(Shelved { written }) }
     place = shelf.find_where(kept => kept.written.name == written.name) else panic("it's there")
-    if shelf[place].written.draft != written.draft { shelf[place] = Shelved { written } }
-    shelf[place].written = written
-    expect lines[at] == "Loaded puzzle {12 + place}: {written.name.name} (1 solution)"
-    if at == 0 {
-      expect lines[file.size + 1].starts_with("Puzzle {12 + place} of")
+    told.push("Loaded puzzle {12 + place}: {written.name.name} (1 solution)")
+    if shelf[place].written.draft != written.draft {
+      shelf[place] = Shelved { written }
+      told.push("Puzzle {12 + place} has changed, so it starts afresh.")
     }
+
+    shelf[place].written = written
   }
 
-  expect lines[file.size..] == typed(edit game, "show")
+  lines = game.load(text)
+  first = shelf.find_where(kept => kept.written.name == file[0].name) else panic("it's there")
+  expect lines == told + typed(edit game, "show")
+  expect lines[told.size + 1].starts_with("Puzzle {12 + first} of")
 }
 
 fn play_both(edit game: Game, edit shelf: List<Shelved>, name: Name, step: Step) {
