@@ -16,6 +16,7 @@ None.
 10. A pinned throw stays where it is until I unpin it, undo its pin or load a changed puzzle over it.
 11. Pinning or unpinning never changes the tray, the flights or the verdict.
 12. A hint never tells me to unpin a throw while some solution keeps all of my pins.
+13. A load tells me of every puzzle that it starts afresh, and says so of no other.
 
 ## Other rules
 - In a steal, an empty hand snatches the club that's in the air and due in the partner's hand on the next beat, and throws it to its own juggler. So a steal moves a catch one beat earlier, and leaves the partner a gap.

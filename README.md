@@ -70,7 +70,7 @@ Empty lines and those that start with `#` are skipped. Spaces around lines and v
 
 New puzzles are numbered after those already there, up to 99 in all. The game prints a line for each, such as `Loaded puzzle 12: Swap Shop (1 solution)`, and opens the file's first. They work with every command and count toward the bow, and any solution wins. Nothing is saved.
 
-You can edit a file and load it again. A puzzle with the same title as a loaded one replaces it, under the same number. If at most its tip changed, it keeps its throws, pins, undo history and solved mark. Otherwise it starts afresh.
+You can edit a file and load it again. A puzzle with the same title as a loaded one replaces it, under the same number. If at most its tip changed, it keeps its throws, pins, undo history and solved mark. Otherwise it starts afresh, even if you hadn't played it, and its `Loaded puzzle` line is followed by one such as `Puzzle 12 has changed, so it starts afresh.`
 
 If a file has a fault, or a puzzle with no solution, none of it is loaded. You're told of the first, as in `Can't load mine.txt, line 9: this puzzle has no solution.`
 
@@ -113,6 +113,7 @@ The proofs cover what the game decides, and stop short of reading and printing. 
 - Every puzzle that loads has at least one solution, and is announced with its number and its true count of solutions. The file's first is opened. That a good file is accepted, and that each puzzle is what the file says, are only tested.
 - A refused load changes nothing. A load that succeeds adds or replaces just the puzzles that were read, and every other keeps its number, throws, pins, undo history and solved mark.
 - A puzzle that's replaced keeps its number. If its clubs, swap, rows and tray are the same, it also keeps its throws, pins, undo history and solved mark. Otherwise it starts afresh.
+- A load says that a puzzle starts afresh just when it replaces one whose clubs, swap, rows or tray differ, on the line after it announces that puzzle.
 - The built-in puzzles are never replaced, and no two puzzles have the same title.
 
 ## What's only tested

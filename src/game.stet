@@ -262,7 +262,7 @@ pub fn Game.load(edit self, contents: [u8]) -> List<Text> {
   @add_all(entries) + @screen()
 }
 
-// Returns a line for each entry.
+// Returns the lines that announce the entries.
 fn Game.add_all(edit self, entries: [Entry]) -> List<Text> {
   proved require puzzle_file.are_fit_to_load(entries)
   claim @has_taken_in(entries, old self) and @announces(result, entries, old self)
@@ -271,28 +271,35 @@ fn Game.add_all(edit self, entries: [Entry]) -> List<Text> {
   var lines = List<Text>()
   for at, entry in entries {
     invariant @has_taken_in(entries[..at], old self)
+    invariant @announces(lines, entries[..at], old self)
+    invariant lines.size == (old self).lines_to_announce(entries[..at])
 
-    level = @add(entry.level)
+    (level, is_changed) = @add(entry.level)
     if at == 0 { @level = level }
     lines.push(loaded_line(level + 1, entry))
+    if is_changed {
+      lines.push("Puzzle {level + 1} has changed, so it starts afresh.")
+    }
   }
 
   lines
 }
 
-// Replaces the level that has this title, or else adds it at the end. Returns its position.
-fn Game.add(edit self, take added: Level) -> Size {
+// Replaces the level that has this title, or else adds it at the end. Returns its position, and
+// whether it replaced a different puzzle, whose play is lost.
+fn Game.add(edit self, take added: Level) -> (Size, Bool) {
   proved require every level in levels.all { level.title != added.title }
 
   level = @levels.find_where(known => known.title == added.title) else {
     @attempts.push(Attempt.new(added.puzzle))
     @levels.push(added)
-    return @levels.size - 1
+    return (@levels.size - 1, false)
   }
 
-  if added.puzzle != @levels[level].puzzle { @attempts[level] = Attempt.new(added.puzzle) }
+  is_changed = added.puzzle != @levels[level].puzzle
+  if is_changed { @attempts[level] = Attempt.new(added.puzzle) }
   @levels[level] = added
-  level
+  (level, is_changed)
 }
 
 fn Game.list(self) -> List<Text> {
