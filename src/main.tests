@@ -618,7 +618,7 @@ test "undo takes back pins in order, and skips lines that changed nothing" with 
       [3p]  3    3 / [??]  3    3
       <3p>  3    3 / [??]  3    3
       <3p>  3    3 / [??]  3    3
-      <3p>  3    3 / [??]  3    3
+      Every throw of yours is pinned. To free one, name it, as in unpin a1.
       [3p]  3    3 / [??]  3    3
       <3p>  3    3 / [??]  3    3
       [3p]  3    3 / [??]  3    3
@@ -773,6 +773,22 @@ test "a load says which puzzles start afresh, played or not" with scenarios {
       Puzzle 12 has changed, so it starts afresh.
       Loaded puzzle 13: Open House (4 solutions)
       [??]  3 / 3   [  ]
+      """
+  })
+}
+
+test "clear says why it does nothing when every throw is pinned" with scenarios {
+  with_game(() => {
+    expect throws_told("clear\n4p 3\npin b1\npin a1\nclear\nunpin a1\nclear\nclear\nundo\n") == """
+      [??]  3    3 / [  ]  3    3
+      [4p]  3    3 / [3 ]  3    3
+      [4p]  3    3 / <3 >  3    3
+      <4p>  3    3 / <3 >  3    3
+      Every throw of yours is pinned. To free one, name it, as in unpin a1.
+      [4p]  3    3 / <3 >  3    3
+      [??]  3    3 / <3 >  3    3
+      Every throw of yours is pinned. To free one, name it, as in unpin b1.
+      [4p]  3    3 / <3 >  3    3
       """
   })
 }
