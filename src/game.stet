@@ -149,6 +149,11 @@ pub fn Game.respond(edit self, command: Command) -> List<Text> {
 fn Game.run(edit self, command: Command) -> List<Text> {
   claim if fails { identical(self, old self) }
 
+  // A clear that isn't refused takes a throw away, unless the player has none.
+  claim if command is :clear and succeeds {
+    @board().routine != (old self).board().routine or @board().routine == @board().puzzle.given
+  }
+
   match command {
     :fill(throws) => @change_to(filled(@board(), throws))
     :set(hand, entry) => @change_to(with_entry(@board(), hand, entry))

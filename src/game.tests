@@ -163,6 +163,13 @@ fn shown_in_tray(screen: [Text]) -> List<Text> {
   screen.filter_map(row => row.strip_prefix("Tray: ")).join("").words().map(word => copy word)
 }
 
+// Why clear alone is refused, or none if it isn't.
+fn objection_to_clear(puzzle: Puzzle, held: [Blank]) -> Text? {
+  if held.any(blank => blank.word != "" and not blank.is_pinned) { return none }
+  address = blank_addresses(puzzle)[try held.find_where(blank => blank.is_pinned)]
+  "Every throw of yours is pinned. To free one, name it, as in unpin {address}."
+}
+
 test "the blanks, the pins and the tray agree with a plain model of a sitting" (moves: List<Move>) {
   var game = Game.new(:plain), level = 0
   var stacks: List<List<List<Blank>>> =
@@ -172,13 +179,18 @@ test "the blanks, the pins and the tray agree with a plain model of a sitting" (
     puzzle = levels.all[level].puzzle
     edit stack = stacks[level]
     (line, wanted) = modeled(move, puzzle, stack[stack.size - 1])
+    objection = objection_to_clear(puzzle, stack[stack.size - 1])
     if move is :undo and stack.size > 1 { _ = stack.pop() }
     if wanted is some(held) and left_over(puzzle, held) is not none and stack.last() != held {
       stack.push(held)
     }
 
-    _ = typed(edit game, line)
+    answer = typed(edit game, line)
     screen = typed(edit game, "show")
+    if move is :clear {
+      expect answer.join("\n") == (objection else screen.join("\n"))
+    }
+
     expect shown_in_blanks(screen) == stack[stack.size - 1]
 
     tray = left_over(puzzle, stack[stack.size - 1]) else panic("the model overdrew the tray")
