@@ -32,6 +32,7 @@ None.
 - Throws may be left over in the tray.
 - An illegal throw may be placed, and is then shown as a fault. A line that's refused places none of its throws, and the reason that's given is true of the tray and the blanks as they stand.
 - Any throw of the player's may be pinned, legal or not. Clearing or replacing it is refused as pinned, even if the throw typed is the same one or isn't in the tray.
+- If the player has throws and all are pinned, `clear` alone is refused with `Every throw of yours is pinned. To free one, name it, as in unpin a1.`, which names the first pin in reading order. With no throws, it just draws the puzzle.
 - `pin` and `unpin` refuse a beat outside the table, or one of the puzzle's own throws, as `clear a3` does. An empty blank can't be pinned.
 - Pinning a pinned throw, or unpinning a blank that isn't pinned, just draws the puzzle. A line that changes nothing leaves nothing to undo.
 - Every puzzle is open from the start. Each keeps its own throws, pins and undo history until the program ends or a load changes it, and nothing is saved.

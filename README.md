@@ -43,7 +43,7 @@ A juggler with n clubs is steady if exactly one club is due on each of the n bea
 
 Type throws, such as `3p 3`, to fill the next blanks, or `a1 3p` to fill Ann's blank on beat 1 (`b1` is Ben's). The other commands are `clear a1`, `clear`, `pin a1`, `unpin a1`, `undo`, `hint`, `next`, `list`, `puzzle 5`, `load FILE`, `show`, `help` and `quit`. Clubs are in color on a terminal, unless `NO_COLOR` is set.
 
-`pin a1` pins the throw that you've put in that blank, and it's then drawn as `<3p>` in place of `[3p]`. `clear` leaves it there, and `clear a1` and `a1 3` are refused. `unpin a1` frees it, and leaves it in place. `undo` takes back either, in order with your other changes. A hint goes by a solution that keeps as many of your pinned throws as any does, and if it finds that one is wrong, it tells you to unpin it.
+`pin a1` pins the throw that you've put in that blank, and it's then drawn as `<3p>` in place of `[3p]`. `clear` leaves it there, or tells you if all of your throws are pinned, and `clear a1` and `a1 3` are refused. `unpin a1` frees it, and leaves it in place. `undo` takes back either, in order with your other changes. A hint goes by a solution that keeps as many of your pinned throws as any does, and if it finds that one is wrong, it tells you to unpin it.
 
 ## Writing your own puzzles
 
@@ -106,7 +106,7 @@ The proofs cover what the game decides, and stop short of reading and printing. 
 - Any throw of yours can be pinned, and nothing else ever is. Any blank can be unpinned.
 - Apart from `load`, no command moves a pinned throw, and its pin goes only by `unpin` of that blank, or by an `undo` that changes nothing else on the board.
 - Pinning or unpinning changes no throw and no other pin, and the tray, the flights and the verdict don't depend on the pins.
-- Clearing a board empties just the blanks that aren't pinned.
+- Clearing a board empties just the blanks that aren't pinned. It's refused just when you have throws and all of them are pinned, and the refusal is about the first of them.
 - A hint never says to clear or fill a pinned blank, and says to unpin only a pinned throw that it calls wrong. It never says to unpin while some solution keeps all of your pins.
 
 **Loading**
@@ -119,7 +119,7 @@ The proofs cover what the game decides, and stop short of reading and printing. 
 ## What's only tested
 
 - The layout of the chart, the letters and `*` in its flights, and the beats, hands and clubs that a verdict's words name. These are read back for every rehearsal that the eleven puzzles can show, and for long random routines too. Its table is also compared with its flights.
-- Reading commands, which blank each typed throw goes in, undo, and the pins and the tray as they're printed. These are compared with a plain model of a sitting. Which refusal `pin` or `unpin` gives is tested by examples.
+- Reading commands, which blank each typed throw goes in, undo, what `clear` answers, and the pins and the tray as they're printed. These are compared with a plain model of a sitting. Which refusal `pin` or `unpin` gives is tested by examples.
 - That pinning or unpinning changes nothing on the screen but that throw's brackets, on random boards.
 - That a line of throws is refused just when the screen shows a reason, and that the reason given is true, on random lines.
 - That each built-in puzzle has exactly one solution, by running the solver, and that typing what the hints say wins it, even past wrong throws that are pinned. Following the hints is also tried on random puzzles.

@@ -15,6 +15,7 @@ pub type Refusal =
   | pinned(Hand)
   | none_left(Throw)
   | nothing_to_pin(Hand)
+  | all_pinned(first: Hand)
 
 pub spec fn Puzzle.has_blank(self, hand: Hand) -> Bool {
   1 <= hand.beat <= @given.size / 2 and @given[hand.turn()] is none
@@ -129,7 +130,7 @@ pub fn Board.set(edit self, hand: Hand, entry: Throw?) {
       :not_a_blank(named) => named == hand and @puzzle.given.get(hand.turn()) is some(some(_))
       :pinned(named) => named == hand and @pins.has(hand)
       :none_left(throw) => entry == throw and @remaining(throw) == 0
-      :nothing_to_pin(_) => false
+      :nothing_to_pin(_) | :all_pinned(_) => false
     }
   }
 
@@ -173,17 +174,36 @@ pub fn Board.unpin(edit self, hand: Hand) {
 
 pub spec fn Board.with_no_pins(self) -> Board { Board { ..self, pins: Set() } }
 
-// This board, with each blank emptied unless it's pinned.
+// Whether clearing would leave this turn as it is, because it's the puzzle's own or pinned.
+pub spec fn Board.is_fixed(self, turn: Int) -> Bool {
+  @puzzle.given[turn] is not none or any hand in @pins { hand.turn() == turn }
+}
+
+// This board, with each blank emptied unless it's pinned. Refuses if the player has throws, and all
+// of them are pinned.
 pub fn Board.cleared(self) -> Board {
-  claim result.puzzle == @puzzle and identical(result.pins, @pins)
-  claim every turn, entry in result.routine {
-    is_kept = @puzzle.given[turn] is not none or any hand in @pins { hand.turn() == turn }
-    entry == if is_kept { @routine[turn] } else { none }
+  claim fails
+    == (@pins.size > 0 and every turn, entry in @routine { entry is none or @is_fixed(turn) })
+  claim if fails Refusal(reason) {
+    reason is :all_pinned(first)
+      and @pins.has(first)
+      and every hand in @pins { first.turn() <= hand.turn() }
+  }
+
+  claim if succeeds { result.puzzle == @puzzle and identical(result.pins, @pins) }
+  claim if succeeds {
+    every turn, entry in result.routine {
+      entry == if @is_fixed(turn) { @routine[turn] } else { none }
+    }
   }
 
   routine = List.filled_by(@routine.size, turn => {
     if @pins.has(Hand.of_turn(turn)) { @routine[turn] } else { @puzzle.given[turn] }
   })
+
+  if routine == @routine and @pins.keys().min_by(hand => hand.turn()) is some(first) {
+    fail Refusal.all_pinned(first)
+  }
 
   Board { ..self, routine }
 }

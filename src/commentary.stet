@@ -112,6 +112,8 @@ pub fn refusal_line(refusal: Refusal, board: Board) -> Text {
     :not_a_blank(hand) => "{throw_of(hand)} is part of the puzzle, and can't change."
     :pinned(hand) => "{throw_of(hand)} is pinned."
     :nothing_to_pin(hand) => "{hand.juggler.title} has no throw on beat {hand.beat} to pin."
+    :all_pinned(first) =>
+      "Every throw of yours is pinned. To free one, name it, as in unpin {address(first)}."
     :none_left(throw) => match board.remaining(throw) {
       0 => "There's no {throw.notation()} in the tray."
       held => "The tray has only {held.with_noun("copy", "copies")} of {throw.notation()}."
