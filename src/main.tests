@@ -792,3 +792,27 @@ test "clear says why it does nothing when every throw is pinned" with scenarios 
       """
   })
 }
+
+test "byte-order marks and spaces before colons load, and don't change a puzzle" with scenarios {
+  with_game(() => {
+    write_file("joined.txt", "\u{feff}{swap_shop}\u{feff}{open_house}\u{feff}# The end\n")
+    spaced = """
+      title : Swap Shop
+      tip  : One pass is fast.
+      clubs : 3 3
+      swap: red lime
+      ann\t: _ 3
+      ben: 3 _
+      tray: 2p 3 3p 4p
+      """
+    write_file("spaced.txt", spaced)
+    expect throws_told("load joined.txt\n4p 2p\nload spaced.txt\n") == """
+      Loaded puzzle 12: Swap Shop (1 solution)
+      Loaded puzzle 13: Open House (4 solutions)
+      [??]  3 / 3   [  ]
+      [4p]  3 / 3   [2p]
+      Loaded puzzle 12: Swap Shop (1 solution)
+      [4p]  3 / 3   [2p]
+      """
+  })
+}
