@@ -32,6 +32,9 @@ fn reason(number: Int, line: Str) -> Text {
 test reason {
   1, "name: Swap Shop"               => "a puzzle has to start with a title: line."
   1, "title"                         => "a puzzle has to start with a title: line."
+  1, "ti tle: Swap Shop"             => "a puzzle has to start with a title: line."
+  1, "title two: Swap Shop"          => "a puzzle has to start with a title: line."
+  1, "title: \u{feff}Swap Shop"      => "a title needs 1 to 40 printable ASCII characters."
   1, "title:"                        => "a title needs 1 to 40 printable ASCII characters."
   1, "title: Café"                   => "a title needs 1 to 40 printable ASCII characters."
   1, "title: a\tb"                   => "a title needs 1 to 40 printable ASCII characters."
@@ -120,6 +123,16 @@ fn random_text(longest: Int, edit rng: random.Rng) -> Text {
   if text.is_blank() { ":" } else { text.trim() }
 }
 
+// Adds what an editor wouldn't show, or an author wouldn't think mattered, to one line of a file.
+fn disguised(line: Str, edit rng: random.Rng) -> Text {
+  unseen = ["", "\u{feff}", " ", "\t"]
+  gaps = ["", " ", "\t", " \t "]
+  var text = ""
+  for _ in 0..3 { text.add(unseen[rng.below(4)]) }
+  (key, some(value)) = line.cut(':') else return text + line
+  "{text}{key}{gaps[rng.below(4)]}:{value}"
+}
+
 // Writes a level as an author might, in any case and with any spacing.
 fn written(level: Level, edit rng: random.Rng) -> Text {
   puzzle = level.puzzle
@@ -138,7 +151,8 @@ fn written(level: Level, edit rng: random.Rng) -> Text {
   ends = ["\n", "\r\n", " \r\n\r\n", "\n  # tray: 3\n"]
   var text = ""
   for (key, value) in lines {
-    text.add(gaps[rng.below(3)] + (if rng.below(2) == 0 { key.upper_ascii() } else { key }) + ":")
+    start = (if rng.below(2) == 0 { key.upper_ascii() } else { key }) + ":"
+    text.add(disguised(start, edit rng))
     is_shouted = key is not "title" | "tip" and rng.below(2) == 0
     text.add(gaps[rng.below(3)] + (if is_shouted { value.upper_ascii() } else { value }))
     text.add(ends[rng.below(4)])
@@ -158,6 +172,16 @@ test "puzzles read back just as they were written" (patterns: [Pattern; 3], seed
   }
 
   expect read(text, levels.all).map(entry => entry.level) == wanted
+}
+
+test "marks and spacing change no outcome, and no line's number" (seed: u32) {
+  var rng = random.new(seed), lines = swap_shop + changed(1, "title: Another")
+  extras = ["", "# A note", "# tip: Not this.", "tip: Or : this.", "nonsense", "tray: 3"]
+  for _ in 0..rng.below(4) {
+    lines.insert(rng.below(lines.size + 1), extras[rng.below(6)])
+  }
+
+  expect outcome_of(lines.map(line => disguised(line, edit rng))) == outcome_of(lines)
 }
 
 test "every built-in puzzle can be written in a file" {
