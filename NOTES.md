@@ -44,7 +44,8 @@ None.
 - Loading a puzzle or giving a hint takes two seconds at most.
 - A refused file gets the first fault met in reading. A file's size is met first. A title that's built in, repeated or one too many is met at its own line, and having no solution is met once the tray has been read.
 - A puzzle that replaces another doesn't count again toward the 99. Titles that differ in case are different titles.
-- Reordering `swap` or `tray` changes a puzzle, so loading it again starts it afresh. A change of case or spacing in those lines doesn't.
-- A byte-order mark at the start of a file is ignored, and a comment may hold any bytes. A `#` later in a line doesn't start a comment.
+- Reordering `swap` or `tray` changes a puzzle, so loading it again starts it afresh. A change of case, spacing or byte-order marks in those lines doesn't.
+- Any number of byte-order marks are ignored at the start of a line, even among its leading spaces. Later in a line, one is a character like any other.
+- A comment may hold any bytes. A `#` later in a line doesn't start a comment.
 - `load` with no file isn't a command, and nor is `pin` or `unpin` with no blank.
 - Commands ignore case, apart from a file's name, and an empty line draws the puzzle again. `quit` or the end of input exits with 0.

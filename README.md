@@ -66,7 +66,7 @@ Type throws, such as `3p 3`, to fill the next blanks, or `a1 3p` to fill Ann's b
 | `ann`, `ben` | Each juggler's throws, with `_` for a blank. The rows are equally long, 1 to 8 beats, with at least one blank between them. |
 | `tray` | 1 to 10 throws to fill the blanks from. |
 
-Empty lines and those that start with `#` are skipped. Spaces around lines and values don't matter, nor do Windows line endings, and only titles and tips keep their case.
+Empty lines and those that start with `#` are skipped. Spaces and tabs around lines and values, or before a line's colon, don't matter. Nor do Windows line endings, or byte-order marks at the start of a line, so files can be joined. Only titles and tips keep their case.
 
 New puzzles are numbered after those already there, up to 99 in all. The game prints a line for each, such as `Loaded puzzle 12: Swap Shop (1 solution)`, and opens the file's first. They work with every command and count toward the bow, and any solution wins. Nothing is saved.
 
@@ -124,7 +124,7 @@ The proofs cover what the game decides, and stop short of reading and printing. 
 - That a line of throws is refused just when the screen shows a reason, and that the reason given is true, on random lines.
 - That each built-in puzzle has exactly one solution, by running the solver, and that typing what the hints say wins it, even past wrong throws that are pinned. Following the hints is also tried on random puzzles.
 - That a hint goes by the solution that keeps the most pinned throws, and then the most throws. It's compared with a plain model, on random boards of puzzles with many solutions.
-- Reading a file. Random puzzles are written in any case and spacing, and read back. Which files are refused, the line and the reason, and each limit are tested by examples. Loading again is also compared with a plain model.
+- Reading a file. Random puzzles are written in any case and spacing, with byte-order marks, and read back. Marks and spacing are also added to faulty files, which get the same refusal. Which files are refused, the line and the reason, and each limit are tested by examples. Loading again is also compared with a plain model.
 - That loading a puzzle or giving a hint takes under two seconds, on the slowest puzzles that a search for them found. Those took about a third of a second. That's for each puzzle, so a file of many takes longer.
 - That steady jugglers can carry on with their plain throws, and unsteady ones can't. In the eleven puzzles and in random routines, the hand that's blamed is where they'd first go wrong.
 - The shapes of the arcs, the colors, the rest of the screen and the other wording, by examples.

@@ -13,6 +13,7 @@ const max_title = 40
 const max_tip = 74
 const max_beats = 8
 const max_tray = 10
+const gap = ascii_set(" \t")  // These may come between a key and its colon.
 
 pub type Refusal = unreadable | too_big | no_puzzles | too_many | at_line(number: Int, reason: Text)
 
@@ -79,15 +80,26 @@ fn Reader.new(contents: [u8]) -> Reader {
   var lines = Deque<Line>()
   text = contents.utf8_lossy()
   for at, untrimmed in text.lines() {
-    line = untrimmed.trim()
+    line = trimmed(untrimmed)
     if line.is_empty() or line.starts_with("#") { continue }
     lines.push_back(match line.cut(':') {
-      (key, some(value)) => Line { number: at + 1, key: key.lower_ascii(), value: value.trim() }
+      (key, some(value)) => Line {
+        number: at + 1,
+        key: key.trim_chars(gap).lower_ascii(),
+        value: value.trim(),
+      }
       (_, none) => Line { number: at + 1, key: "", value: line }
     })
   }
 
   Reader { lines }
+}
+
+// Joining files can leave any number of byte-order marks at the start of a line.
+fn trimmed(line: Str) -> Str {
+  var rest = line.trim()
+  while rest.strip_prefix("\u{feff}") is some(after) { rest = after.trim_start() }
+  rest
 }
 
 fn Reader.next(edit self) -> Line? { @lines.pop_front() }
