@@ -816,3 +816,19 @@ test "byte-order marks and spaces before colons load, and don't change a puzzle"
       """
   })
 }
+
+test "a title may have (solved) in it, but not at its end" with scenarios {
+  with_game(() => {
+    write_file("a.txt", open_house + "\n" + swap_shop.replace("Swap Shop", "Fair Trade (solved)"))
+    write_file("b.txt", swap_shop.replace("Swap Shop", "Easy(SOLVED)  "))
+    write_file("c.txt", swap_shop.replace("Swap Shop", "(solved) or not"))
+    input = "load a.txt\nload b.txt\nload c.txt\n"
+    expect throws_told(input) == """
+      Can't load a.txt, line 8: a title can't end in (solved).
+      Can't load b.txt, line 1: a title can't end in (solved).
+      Loaded puzzle 12: (solved) or not (1 solution)
+      [??]  3 / 3   [  ]
+      """
+    expect played(input + "list\n").ends_with("  11  Grand Larceny\n> 12  (solved) or not\n")
+  })
+}
