@@ -313,6 +313,11 @@ fn Game.list(self) -> List<Text> {
     result[level].ends_with(if attempt.was_solved { "{title} (solved)" } else { title })
   }
 
+  // Whatever its title, a puzzle looks solved just when it is.
+  claim every level, attempt in @attempts {
+    result[level].lower_ascii().ends_with("(solved)") == attempt.was_solved
+  }
+
   List.filled_by(@attempts.size, level => {
     cursor = if level == @level { ">" } else { " " }
     solved = if @attempts[level].was_solved { " (solved)" } else { "" }
