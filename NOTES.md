@@ -42,7 +42,7 @@ None.
 - Any solution wins. A hint goes by a solution that keeps the most pinned throws, and among those, by one that keeps the most of the player's throws. If several are left, it goes by the first, comparing blanks in reading order and throws in the tray's. It names the first throw in reading order that the solution doesn't keep.
 - Words agree with their numbers: `1 club`, `on beat 4`, `only beat 1`, `1 solution`.
 - Loading a puzzle or giving a hint takes two seconds at most.
-- A refused file gets the first fault met in reading. A file's size is met first. A title that's built in, repeated or one too many is met at its own line, and having no solution is met once the tray has been read.
+- A refused file gets the first fault met in reading. A file's size is met first. A title's faults are met at its own line, in this order: its length and characters, ending in `(solved)` in any mix of cases, being built in, being repeated and being one too many. Having no solution is met once the tray has been read.
 - A puzzle that replaces another doesn't count again toward the 99. Titles that differ in case are different titles.
 - Reordering `swap` or `tray` changes a puzzle, so loading it again starts it afresh. A change of case, spacing or byte-order marks in those lines doesn't.
 - Any number of byte-order marks are ignored at the start of a line, even among its leading spaces. Later in a line, one is a character like any other.

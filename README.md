@@ -59,7 +59,7 @@ Type throws, such as `3p 3`, to fill the next blanks, or `a1 3p` to fill Ann's b
 
 | Line | What it holds |
 |-|-|
-| `title` | 1 to 40 printable ASCII characters. It can't be a built-in title, or be repeated in the file. |
+| `title` | 1 to 40 printable ASCII characters. It can't end in `(solved)`, in upper or lower case, be a built-in title or be repeated in the file. |
 | `tip` | 1 to 74 printable ASCII characters. This line may be left out. |
 | `clubs` | How many clubs Ann has, then Ben, each 1 to 4. Ann's are red, gold, pink and rust, in that order, and Ben's are blue, lime, teal and plum. |
 | `swap` | The clubs that have to change owners: one or more of those in play, each once. |
@@ -88,7 +88,7 @@ The proofs cover what the game decides, and stop short of reading and printing. 
 - If a legal routine isn't steady, the first hand that's off is blamed: one that doesn't get exactly one club on a steady beat, or that has a club due after those beats. If both jugglers are steady, the first named club that hasn't changed owners is blamed.
 
 **What you're shown**
-- The verdict is "Solved!" if and only if the board wins. A puzzle is marked as solved if and only if its board has won since it last started afresh. The jugglers bow just when the board wins and every puzzle is solved.
+- The verdict is "Solved!" if and only if the board wins. A puzzle is marked as solved if and only if its board has won since it last started afresh. Its line in the list ends in "(solved)" just when it's marked, whatever its title. The jugglers bow just when the board wins and every puzzle is solved.
 - The record of flights, which the chart is drawn from, has every flight that the rehearsal started, in order, and no other.
 - A cell in a row of catches has the one club that reaches that hand, a dot if none does, or BANG if several do. A stolen club counts as reaching only the thief's hand.
 - After a collision or a drop, just the clubs that reach that hand get a `!`.

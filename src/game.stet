@@ -280,6 +280,9 @@ fn Game.add_all(edit self, entries: [Entry]) -> List<Text> {
     invariant lines.size == (old self).lines_to_announce(entries[..at])
 
     (level, is_changed) = @add(entry.level)
+    prove is_changed == (level < old @levels.size and not @still_has(level, old self))
+    prove (old self).lines_to_announce(entries[..at + 1])
+      == lines.size + if is_changed { 2 } else { 1 }
     if at == 0 { @level = level }
     lines.push(loaded_line(level + 1, entry))
     if is_changed {
@@ -321,8 +324,16 @@ fn Game.list(self) -> List<Text> {
   List.filled_by(@attempts.size, level => {
     cursor = if level == @level { ">" } else { " " }
     solved = if @attempts[level].was_solved { " (solved)" } else { "" }
-    "{cursor}{"{level + 1}".pad_start(3)}  {@levels[level].title}{solved}"
+    line = "{cursor}{"{level + 1}".pad_start(3)}  {@levels[level].title}{solved}"
+    proof only_title_looks_solved(line, "{@levels[level].title}{solved}")
+    line
   })
+}
+
+// The mark has no space in it, so it can't start before a title.
+proof fn only_title_looks_solved(line: Str, title: Str) {
+  require line.size > title.size, line.ends_with(title), line[line.size - title.size - 1] == ' '
+  claim line.lower_ascii().ends_with("(solved)") == title.lower_ascii().ends_with("(solved)")
 }
 
 pub fn Game.screen(self) -> List<Text> {

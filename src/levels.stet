@@ -4,7 +4,10 @@ import ./jugglers { Club, Pattern }
 import ./rehearsal { Goal }
 import ./throws { Throw }
 
-pub data Level { title: Text, tip: Text?, puzzle: Puzzle }
+// The list marks a solved puzzle with this word after its title.
+pub type Title = Text where not it.lower_ascii().ends_with("(solved)")
+
+pub data Level { title: Title, tip: Text?, puzzle: Puzzle }
 
 const three_each = Pattern { ann: 3, ben: 3 }
 

@@ -2,7 +2,7 @@
 import ./air { Air }
 import ./board { Puzzle }
 import ./jugglers { Club, ClubCount, Pattern }
-import ./levels { Level }
+import ./levels { Level, Title }
 import ./rehearsal { Goal }
 import ./solver
 import ./throws { Throw }
@@ -47,7 +47,9 @@ pub fn read(contents: [u8], known: [Level]) -> List<Entry> {
   var reader = Reader.new(contents), entries = List<Entry>(), total = known.size
   while reader.next() is some(first) {
     if first.key != "title" { fail first.fault("a puzzle has to start with a title: line") }
-    title = first.words_to_show(max_title)
+    title = Title.of(first.words_to_show(max_title))
+      else fail first.fault("a title can't end in (solved)")
+
     if levels.all.any(level => level.title == title) {
       fail first.fault("a built-in puzzle has this title, so choose another")
     }

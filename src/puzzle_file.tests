@@ -38,6 +38,9 @@ test reason {
   1, "title:"                        => "a title needs 1 to 40 printable ASCII characters."
   1, "title: Café"                   => "a title needs 1 to 40 printable ASCII characters."
   1, "title: a\tb"                   => "a title needs 1 to 40 printable ASCII characters."
+  1, "title: (solved)"               => "a title can't end in (solved)."
+  1, "title: Half (SoLved) \t"       => "a title can't end in (solved)."
+  1, "title: Café (solved)"          => "a title needs 1 to 40 printable ASCII characters."
   1, "title: Fair Trade"             => "a built-in puzzle has this title, so choose another."
   2, "tip:"                          => "a tip needs 1 to 74 printable ASCII characters."
   2, "tip: \u{7f}"                   => "a tip needs 1 to 74 printable ASCII characters."
@@ -69,6 +72,13 @@ test "a title, a tip and a file may each reach their limit, and no more" {
   expect outcome(swap_shop.join("\n").pad_end(100_000), []) == "Swap Shop 1"
   expect outcome(swap_shop.join("\n").pad_end(100_001), [])
     == "Can't load f: it's over 100,000 bytes."
+}
+
+test "only a title's end can't be (solved), and its length is checked first" {
+  title = each("(solved) twice", "Unsolved)", "solved)", "Done (solved).")
+  expect outcome_of(changed(1, "title: {title}")) == "{title} 1"
+  expect outcome_of(changed(2, "tip: Easy (solved)")) == "Swap Shop 1"
+  expect reason(1, "title: {"~".repeat(33)}(solved)").starts_with("a title needs")
 }
 
 test "rows with no blank are refused at Ben's" {
@@ -115,6 +125,8 @@ test "there may be 99 puzzles, and one that replaces another isn't counted again
   expect read(numbered(12, 99), each(levels.all, known)).size == 88
   expect outcome(numbered(12, 100), levels.all) == too_many
   expect outcome(numbered(99, 100), known) == too_many
+  expect outcome(numbered(99, 99) + "\ntitle: 100 (solved)", known)
+    == "Can't load f, line 8: a title can't end in (solved)."
 }
 
 fn random_text(longest: Int, edit rng: random.Rng) -> Text {
