@@ -275,11 +275,14 @@ fn Game.add_all(edit self, entries: [Entry]) -> List<Text> {
 
   var lines = List<Text>()
   for at, entry in entries {
+    // The entries so far have been taken in and announced, and nothing else has been said.
     invariant @has_taken_in(entries[..at], old self)
     invariant @announces(lines, entries[..at], old self)
     invariant lines.size == (old self).lines_to_announce(entries[..at])
 
     (level, is_changed) = @add(entry.level)
+
+    // No earlier entry has this title, so what it replaced was there before the load.
     prove is_changed == (level < old @levels.size and not @still_has(level, old self))
     prove (old self).lines_to_announce(entries[..at + 1])
       == lines.size + if is_changed { 2 } else { 1 }

@@ -77,7 +77,7 @@ pub fn hint(board: Board) -> Hint {
   :place(blank, nearest.routine[blank.turn()] else panic("a solution has no blanks"))
 }
 
-// Of those that cost the player equally little, this is the first that the search finds.
+// The solution that keeps the most pins, and then the most throws. A tie goes to the first found.
 fn nearest_solution(board: Board) -> Board? {
   claim (result is not none) == can_be_won(board.puzzle)
   claim if result is some(nearest) {
@@ -88,6 +88,8 @@ fn nearest_solution(board: Board) -> Board? {
 
   answers = solutions(board.puzzle)
   nearest = try answers.min_by(answer => losses(board, answer))
+
+  // No solution gives up fewer pins, so if any keeps them all, this one does.
   prove every answer in answers { losses(board, nearest).0 <= losses(board, answer).0 }
   prove keeps_pins(nearest, board) or every answer in answers { not keeps_pins(answer, board) }
   prove every answer: Board {
