@@ -24,3 +24,16 @@ done > puzzles.txt
 printf 'load full.txt\nload slow.txt\n' | "$PROGRAM" > out
 test "$(grep -c '^Loaded puzzle .* (158 solutions)$' out)" = 88
 test "$(tail -n 1 out)" = "Can't load slow.txt: there would be more than 99 puzzles in all."
+
+# The same puzzles with their trays reordered, so that every one starts afresh.
+sed 's/6 7$/7 6/' full.txt > changed.txt
+printf 'load full.txt\nload changed.txt\nload changed.txt\n' | "$PROGRAM" > out
+test "$(grep -c '^Puzzle .* has changed, so it starts afresh\.$' out)" = 88
+
+# A file that's nearly all byte-order marks, on one line.
+{
+  yes "$(printf '\357\273\277')" | head -n 33000 | tr -d '\n'
+  puzzle Marked _ _ '4p 4p'
+} > marked.txt
+echo 'load marked.txt' | within_two_seconds
+grep -q '^Loaded puzzle 12: Marked (1 solution)$' out
