@@ -36,10 +36,10 @@ It reads and prints whole lines, so it also works in a pipe. This solves the fir
 |-|-|
 | `3` | The club lands 3 beats later, and the thrower catches it. |
 | `3p` | A pass. It lands 3 beats later, and the partner catches it. |
-| `3s` | A steal. An empty hand snatches the club that's due in the partner's hand on the next beat, and throws it as a `3`. |
+| `3s` | A steal. An empty hand snatches the club that's due in the partner's hand on the next beat, and throws it as a `3`. That leaves the partner a gap. |
 | `0` | The hand is empty, and rests. |
 
-A juggler with n clubs is steady if exactly one club is due on each of the n beats after the bar.
+In the steady pattern, a juggler with n clubs throws a plain n on every beat. So they end steady if exactly one club is due on each of the n beats after the bar. Throws may be left over in the tray.
 
 Type throws, such as `3p 3`, to fill the next blanks, or `a1 3p` to fill Ann's blank on beat 1 (`b1` is Ben's). The other commands are `clear a1`, `clear`, `pin a1`, `unpin a1`, `undo`, `hint`, `next`, `list`, `puzzle 5`, `load FILE`, `show`, `help` and `quit`. Clubs are in color on a terminal, unless `NO_COLOR` is set.
 
