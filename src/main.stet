@@ -5,6 +5,7 @@ import system
 import terminal
 import ./commands
 import ./game { Game }
+import ./help
 import ./puzzle_file { Refusal }
 
 // A timing puzzle about two jugglers. Start it, and type help for the rules.
@@ -43,7 +44,7 @@ fn answer(edit game: Game, line: [u8]) {
 
 fn main() -> u8 {
   _ = cli.read<Options>("red-club") catch e { return cli.report(e) }
-  Console.print(game.welcome)
+  Console.print(help.welcome)
   var sitting = Game.new(terminal.palette(:output))
   print_lines(sitting.screen())
   io.each_stdin_line(line => answer(edit sitting, line)) catch e {
