@@ -1,5 +1,6 @@
 // A puzzle's table of beats, as the player fills it in.
 import ./jugglers { Hand }
+import ./refusals { Refusal }
 import ./rehearsal { Goal, Rehearsal }
 import ./rulebook
 import ./throws { Throw }
@@ -8,14 +9,6 @@ import ./throws { Throw }
 pub data Puzzle { goal: Goal, given: List<Throw?>, supply: List<Throw> } where given.size % 2 == 0
 
 pub fn Puzzle.beats(self) -> Int { @given.size / 2 }
-
-pub type Refusal =
-  | no_such_beat(Int)
-  | not_a_blank(Hand)
-  | pinned(Hand)
-  | none_left(Throw)
-  | nothing_to_pin(Hand)
-  | all_pinned(first: Hand)
 
 pub spec fn Puzzle.has_blank(self, hand: Hand) -> Bool {
   1 <= hand.beat <= @given.size / 2 and @given[hand.turn()] is none
@@ -130,7 +123,7 @@ pub fn Board.set(edit self, hand: Hand, entry: Throw?) {
       :not_a_blank(named) => named == hand and @puzzle.given.get(hand.turn()) is some(some(_))
       :pinned(named) => named == hand and @pins.has(hand)
       :none_left(throw) => entry == throw and @remaining(throw) == 0
-      :nothing_to_pin(_) | :all_pinned(_) => false
+      else => false
     }
   }
 

@@ -1,7 +1,8 @@
-// Puts goals, verdicts, refusals and hints into words.
+// Puts goals, verdicts, hints and the refusals of commands into words.
 import ./air { Air, Fault }
-import ./board { Board, Refusal }
+import ./board { Board }
 import ./jugglers { Club, Hand, Juggler }
+import ./refusals { Refusal }
 import ./rehearsal { Goal, Rehearsal }
 import ./solver { Hint }
 
@@ -118,6 +119,11 @@ pub fn refusal_line(refusal: Refusal, board: Board) -> Text {
       0 => "There's no {throw.notation()} in the tray."
       held => "The tray has only {held.with_noun("copy", "copies")} of {throw.notation()}."
     }
+    :too_many_throws(0) => "Every blank is filled. To change one, name it, as in a3 4p."
+    :too_many_throws(blanks) => "That's too many throws for {blanks.with_noun("blank", "blanks")}."
+    :nothing_to_undo => "There's nothing to undo."
+    :no_such_puzzle(number, puzzles) =>
+      "There's no puzzle {number}. Type list to see all {puzzles}."
   }
 }
 

@@ -8,12 +8,11 @@ import ./help
 import ./jugglers { Hand }
 import ./levels { Level }
 import ./puzzle_file { Entry }
+import ./refusals { Refusal }
 import ./solver
 import ./throws { Throw }
 
 const bow = "That's every puzzle. Ann and Ben take a bow, with each other's clubs."
-
-type TooManyThrows { blanks: Int }
 
 // The player's work on one level, which is kept while they try others.
 type Attempt { board: Board, earlier: List<Board> = [], was_solved: Bool }
@@ -94,12 +93,7 @@ pub fn Game.respond(edit self, command: Command) -> List<Text> {
     @level == old @level and @board().is_same_but_for_pin((old self).board(), hand)
   }
 
-  @run(command) catch refusal {
-    match refusal {
-      board.Refusal(reason) => [commentary.refusal_line(reason, @board())]
-      TooManyThrows(extra) => [too_many_line(extra.blanks)]
-    }
-  }
+  @run(command) catch refusal { [commentary.refusal_line(refusal, @board())] }
 }
 
 fn Game.run(edit self, command: Command) -> List<Text> {
@@ -139,14 +133,12 @@ fn Game.change_to(edit self, take changed: Board) -> List<Text> {
 
 fn Game.undo(edit self) -> List<Text> {
   edit attempt = @attempts[@level]
-  attempt.board = attempt.earlier.pop() else return ["There's nothing to undo."]
+  attempt.board = attempt.earlier.pop() else fail Refusal.nothing_to_undo
   @screen()
 }
 
 fn Game.open(edit self, number: Int) -> List<Text> {
-  if not (1 <= number <= @attempts.size) {
-    return ["There's no puzzle {number}. Type list to see all {@attempts.size}."]
-  }
+  if not (1 <= number <= @attempts.size) { fail Refusal.no_such_puzzle(number, @attempts.size) }
 
   @level = number - 1
   @screen()
@@ -331,7 +323,7 @@ fn Game.onward_line(self) -> Text {
 
 fn filled(take board: Board, throws: [Throw]) -> Board {
   for placed, throw in throws {
-    hand = board.first_blank() else fail TooManyThrows { blanks: placed }
+    hand = board.first_blank() else fail Refusal.too_many_throws(placed)
     board.set(hand, throw)
   }
 
@@ -356,12 +348,4 @@ fn without_pin(take board: Board, hand: Hand) -> Board {
 fn loaded_line(number: Int, entry: Entry) -> Text {
   noun = if entry.solutions == 1 { "solution" } else { "solutions" }
   "Loaded puzzle {number}: {entry.level.title} ({entry.solutions} {noun})"
-}
-
-fn too_many_line(blanks: Int) -> Text {
-  if blanks == 0 {
-    return "Every blank is filled. To change one, name it, as in a3 4p."
-  }
-
-  "That's too many throws for {blanks.with_noun("blank", "blanks")}."
 }
