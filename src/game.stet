@@ -1,6 +1,7 @@
 // One sitting: takes each of the player's commands, and returns the lines to print.
 import colors { ColorSupport }
-import ./board { Board, Puzzle }
+import ./attempt { Attempt, may_undo }
+import ./board { Board }
 import ./chart
 import ./commands { Command }
 import ./commentary
@@ -13,27 +14,6 @@ import ./solver
 import ./throws { Throw }
 
 const bow = "That's every puzzle. Ann and Ben take a bow, with each other's clubs."
-
-// The player's work on one level, which is kept while they try others.
-type Attempt { board: Board, earlier: List<Board> = [], was_solved: Bool }
-  claim every board in @earlier { board.puzzle == @board.puzzle }
-  claim @was_solved or (not @board.wins() and every board in @earlier { not board.wins() })
-
-  // Undo never moves a pinned throw.
-  claim every at, board in @earlier { may_undo(@earlier.get(at + 1) else @board, board) }
-
-// Whether going back keeps each pinned throw in place, and frees one only as its sole change.
-spec fn may_undo(now: Board, before: Board) -> Bool {
-  every hand in now.pins {
-    before.routine.get(hand.turn()) == now.routine.get(hand.turn())
-      and (before.pins.has(hand) or before.is_same_but_for_pin(now, hand))
-  }
-}
-
-fn Attempt.new(puzzle: Puzzle) -> Attempt {
-  board = Board.new(puzzle)
-  Attempt { was_solved: board.rehearse().verdict is :won, board }
-}
 
 pub type Game { levels: List<Level>, attempts: List<Attempt>, level: Size, palette: ColorSupport }
   where level < attempts.size
@@ -124,16 +104,12 @@ fn Game.run(edit self, command: Command) -> List<Text> {
 fn Game.change_to(edit self, take changed: Board) -> List<Text> {
   proved require changed.puzzle == @board().puzzle and may_undo(changed, @board())
 
-  edit attempt = @attempts[@level]
-  if changed.rehearse().verdict is :won { attempt.was_solved = true }
-  if changed != attempt.board { attempt.earlier.push(replace(edit attempt.board, changed)) }
-
+  @attempts[@level].change_to(changed)
   @screen()
 }
 
 fn Game.undo(edit self) -> List<Text> {
-  edit attempt = @attempts[@level]
-  attempt.board = attempt.earlier.pop() else fail Refusal.nothing_to_undo
+  @attempts[@level].undo()
   @screen()
 }
 

@@ -1,4 +1,5 @@
 import random
+import ./board { Puzzle }
 import ./plays
 
 test "no command makes the game panic" (commands: List<Command>) {
