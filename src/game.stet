@@ -15,31 +15,33 @@ import ./throws { Throw }
 
 const bow = "That's every puzzle. Ann and Ben take a bow, with each other's clubs."
 
-pub type Game { levels: List<Level>, attempts: List<Attempt>, level: Size, palette: ColorSupport }
-  where level < attempts.size
+// `levels` and `attempts` are in step, and `current` is the position of the open puzzle in both.
+// A position counts from 0, so it's one less than the puzzle's number.
+pub type Game { levels: List<Level>, attempts: List<Attempt>, current: Size, palette: ColorSupport }
+  where current < attempts.size
   // The built-in levels come first, and never change.
   claim levels.all.size <= @levels.size
-    and every level in 0..levels.all.size { @levels[level] == levels.all[level] }
+    and every position in 0..levels.all.size { @levels[position] == levels.all[position] }
 
   // A title that's loaded again replaces its level, and never makes a second one.
   claim every i in 0..@levels.size, j in 0..i { @levels[i].title != @levels[j].title }
 
   // Each board is its own level's, so it keeps that level's goal, throws and supply.
   claim @attempts.size == @levels.size
-    and every level, attempt in @attempts { attempt.board.puzzle == @levels[level].puzzle }
+    and every position, attempt in @attempts { attempt.board.puzzle == @levels[position].puzzle }
 
   // A puzzle is marked as solved just when its board wins, and then stays marked.
   claim every method {
-    every level, attempt in @attempts {
+    every position, attempt in @attempts {
       attempt.was_solved
         == (attempt.board.wins()
-          or (@still_has(level, old self) and old @attempts[level].was_solved))
+          or (@still_has(position, old self) and old @attempts[position].was_solved))
     }
   }
 
-spec fn Game.still_has(self, level: Int, before: Game) -> Bool {
-  0 <= level < min(@levels.size, before.levels.size)
-    and @levels[level].puzzle == before.levels[level].puzzle
+spec fn Game.still_has(self, position: Int, before: Game) -> Bool {
+  0 <= position < min(@levels.size, before.levels.size)
+    and @levels[position].puzzle == before.levels[position].puzzle
 }
 
 pub fn Game.new(palette: ColorSupport) -> Game {
@@ -49,20 +51,22 @@ pub fn Game.new(palette: ColorSupport) -> Game {
   }
 
   attempts = levels.all.map(level => Attempt.new(level.puzzle))
-  Game { levels: levels.all, attempts, level: 0, palette }
+  Game { levels: levels.all, attempts, current: 0, palette }
 }
 
-fn Game.board(self) -> read Board { @attempts[@level].board }
+fn Game.board(self) -> read Board { @attempts[@current].board }
 
 // A command that's refused changes nothing.
 pub fn Game.respond(edit self, command: Command) -> List<Text> {
   // Only the open puzzle's throws and history ever change.
   claim @levels == old @levels
-  claim every level, attempt in @attempts { level == old @level or attempt == old @attempts[level] }
+  claim every position, attempt in @attempts {
+    position == old @current or attempt == old @attempts[position]
+  }
 
   // A pinned throw never moves. It's freed only by unpin, or by an undo that does nothing else.
   claim every hand in (old self).board().pins {
-    now = @attempts[old @level].board
+    now = @attempts[old @current].board
     now.routine[hand.turn()] == (old self).board().routine[hand.turn()]
       and (now.pins.has(hand)
         or command == :unpin(hand)
@@ -70,7 +74,7 @@ pub fn Game.respond(edit self, command: Command) -> List<Text> {
   }
 
   claim if command is :pin(hand) | :unpin(hand) {
-    @level == old @level and @board().is_same_but_for_pin((old self).board(), hand)
+    @current == old @current and @board().is_same_but_for_pin((old self).board(), hand)
   }
 
   @run(command) catch refusal { [commentary.refusal_line(refusal, @board())] }
@@ -94,7 +98,7 @@ fn Game.run(edit self, command: Command) -> List<Text> {
     :hint => [commentary.hint_line(solver.hint(@board()))]
     :list => @list()
     :open(number) => @open(number)
-    :next => @open(@level + 2)
+    :next => @open(@current + 2)
     :show => @screen()
     :help => help.text.lines().map(line => copy line)
     :quit => ["The clubs go back in the bag."]
@@ -104,19 +108,19 @@ fn Game.run(edit self, command: Command) -> List<Text> {
 fn Game.change_to(edit self, take changed: Board) -> List<Text> {
   proved require changed.puzzle == @board().puzzle and may_undo(changed, @board())
 
-  @attempts[@level].change_to(changed)
+  @attempts[@current].change_to(changed)
   @screen()
 }
 
 fn Game.undo(edit self) -> List<Text> {
-  @attempts[@level].undo()
+  @attempts[@current].undo()
   @screen()
 }
 
 fn Game.open(edit self, number: Int) -> List<Text> {
   if not (1 <= number <= @attempts.size) { fail Refusal.no_such_puzzle(number, @attempts.size) }
 
-  @level = number - 1
+  @current = number - 1
   @screen()
 }
 
@@ -124,11 +128,12 @@ fn Game.open(edit self, number: Int) -> List<Text> {
 spec fn Game.has_taken_in(self, entries: [Entry], before: Game) -> Bool {
   before.levels.size <= @levels.size
     and (every entry in entries { @levels.has(entry.level) })
-    and every level, now in @levels {
+    and every position, now in @levels {
       is_named = any entry in entries { entry.level == now }
-      @is_kept_or_fresh(level, before)
-        and if level < before.levels.size {
-          now.title == before.levels[level].title and (is_named or now == before.levels[level])
+      @is_kept_or_fresh(position, before)
+        and if position < before.levels.size {
+          now.title == before.levels[position].title
+            and (is_named or now == before.levels[position])
         } else {
           is_named
         }
@@ -136,10 +141,10 @@ spec fn Game.has_taken_in(self, entries: [Entry], before: Game) -> Bool {
 }
 
 // A level keeps its throws, pins, history and solved mark just when its puzzle is the same.
-spec fn Game.is_kept_or_fresh(self, level: Int, before: Game) -> Bool {
-  attempt = @attempts[level]
-  if @still_has(level, before) {
-    attempt == before.attempts[level]
+spec fn Game.is_kept_or_fresh(self, position: Int, before: Game) -> Bool {
+  attempt = @attempts[position]
+  if @still_has(position, before) {
+    attempt == before.attempts[position]
   } else {
     attempt.board.routine == attempt.board.puzzle.given
       and attempt.board.pins.size == 0
@@ -163,13 +168,13 @@ spec fn Game.announces(self, lines: [Text], entries: [Entry], before: Game) -> B
   every at, entry in entries {
     first = before.lines_to_announce(entries[..at])
     next = before.lines_to_announce(entries[..at + 1])
-    next <= lines.size and any level, now in @levels {
+    next <= lines.size and any position, now in @levels {
       now == entry.level
-        and lines[first] == loaded_line(level + 1, entry)
-        and (at > 0 or level == @level)
-        and if level < before.levels.size and not @still_has(level, before) {
+        and lines[first] == loaded_line(position + 1, entry)
+        and (at > 0 or position == @current)
+        and if position < before.levels.size and not @still_has(position, before) {
           next == first + 2
-            and lines[first + 1] == "Puzzle {level + 1} has changed, so it starts afresh."
+            and lines[first + 1] == "Puzzle {position + 1} has changed, so it starts afresh."
         } else {
           next == first + 1
         }
@@ -204,55 +209,57 @@ fn Game.add_all(edit self, entries: [Entry]) -> List<Text> {
     invariant @announces(lines, entries[..at], old self)
     invariant lines.size == (old self).lines_to_announce(entries[..at])
 
-    (level, is_changed) = @add(entry.level)
+    Placement { position, starts_afresh } = @add(entry.level)
 
     // No earlier entry has this title, so what it replaced was there before the load.
-    prove is_changed == (level < old @levels.size and not @still_has(level, old self))
+    prove starts_afresh == (position < old @levels.size and not @still_has(position, old self))
     prove (old self).lines_to_announce(entries[..at + 1])
-      == lines.size + if is_changed { 2 } else { 1 }
-    if at == 0 { @level = level }
-    lines.push(loaded_line(level + 1, entry))
-    if is_changed {
-      lines.push("Puzzle {level + 1} has changed, so it starts afresh.")
+      == lines.size + if starts_afresh { 2 } else { 1 }
+    if at == 0 { @current = position }
+    lines.push(loaded_line(position + 1, entry))
+    if starts_afresh {
+      lines.push("Puzzle {position + 1} has changed, so it starts afresh.")
     }
   }
 
   lines
 }
 
-// Replaces the level that has this title, or else adds it at the end. Returns its position, and
-// whether it replaced a different puzzle, whose play is lost.
-fn Game.add(edit self, take added: Level) -> (Size, Bool) {
+// Where a loaded level went. It starts afresh if it replaced a different puzzle.
+type Placement { position: Size, starts_afresh: Bool }
+
+// Replaces the level that has this title, or else adds it at the end.
+fn Game.add(edit self, take added: Level) -> Placement {
   proved require every level in levels.all { level.title != added.title }
 
-  level = @levels.find_where(known => known.title == added.title) else {
+  position = @levels.find_where(known => known.title == added.title) else {
     @attempts.push(Attempt.new(added.puzzle))
     @levels.push(added)
-    return (@levels.size - 1, false)
+    return Placement { position: @levels.size - 1, starts_afresh: false }
   }
 
-  is_changed = added.puzzle != @levels[level].puzzle
-  if is_changed { @attempts[level] = Attempt.new(added.puzzle) }
-  @levels[level] = added
-  (level, is_changed)
+  starts_afresh = added.puzzle != @levels[position].puzzle
+  if starts_afresh { @attempts[position] = Attempt.new(added.puzzle) }
+  @levels[position] = added
+  Placement { position, starts_afresh }
 }
 
 fn Game.list(self) -> List<Text> {
-  claim result.size == @attempts.size and every level, attempt in @attempts {
-    title = @levels[level].title
-    result[level].ends_with(if attempt.was_solved { "{title} (solved)" } else { title })
+  claim result.size == @attempts.size and every position, attempt in @attempts {
+    title = @levels[position].title
+    result[position].ends_with(if attempt.was_solved { "{title} (solved)" } else { title })
   }
 
   // Whatever its title, a puzzle looks solved just when it is.
-  claim every level, attempt in @attempts {
-    result[level].lower_ascii().ends_with("(solved)") == attempt.was_solved
+  claim every position, attempt in @attempts {
+    result[position].lower_ascii().ends_with("(solved)") == attempt.was_solved
   }
 
-  List.filled_by(@attempts.size, level => {
-    cursor = if level == @level { ">" } else { " " }
-    solved = if @attempts[level].was_solved { " (solved)" } else { "" }
-    line = "{cursor}{"{level + 1}".pad_start(3)}  {@levels[level].title}{solved}"
-    proof only_title_looks_solved(line, "{@levels[level].title}{solved}")
+  List.filled_by(@attempts.size, position => {
+    cursor = if position == @current { ">" } else { " " }
+    solved = if @attempts[position].was_solved { " (solved)" } else { "" }
+    line = "{cursor}{"{position + 1}".pad_start(3)}  {@levels[position].title}{solved}"
+    proof only_title_looks_solved(line, "{@levels[position].title}{solved}")
     line
   })
 }
@@ -268,10 +275,10 @@ pub fn Game.screen(self) -> List<Text> {
   claim (result[result.size - 1] == bow)
     == (@board().wins() and every attempt in @attempts { attempt.was_solved })
 
-  level = @levels[@level]
+  level = @levels[@current]
   goal = @board().puzzle.goal
   rehearsal = @board().rehearse()
-  var lines: List<Text> = ["", "Puzzle {@level + 1} of {@levels.size}: {level.title}"]
+  var lines: List<Text> = ["", "Puzzle {@current + 1} of {@levels.size}: {level.title}"]
   lines += commentary.goal_lines(goal)
   if level.tip is some(tip) { lines.push("Tip:  {tip}") }
   lines += [""] + chart.draw(@board(), rehearsal, @palette)
@@ -290,7 +297,7 @@ pub fn Game.screen(self) -> List<Text> {
 fn Game.onward_line(self) -> Text {
   if @attempts.all(attempt => attempt.was_solved) {
     bow
-  } else if @level + 1 < @attempts.size {
+  } else if @current + 1 < @attempts.size {
     "Type next for the next puzzle."
   } else {
     "Type list to see which puzzles are left."
