@@ -148,6 +148,31 @@ const swap_shop = """
 
   """
 
+const open_house = """
+  title: Open House
+  clubs: 3 3
+  swap: red
+  ann: _ _
+  ben: _ _
+  tray: 2p 3 3 3p 3p 4p
+
+  """
+
+// What list prints for the built-in puzzles, if none of them is open or solved.
+const built_in_list = """
+     1  Fair Trade
+     2  Second Chance
+     3  Fast and Slow
+     4  Mind the Gap
+     5  Stealing the Red Club
+     6  Tit for Tat
+     7  The Apprentice
+     8  Two for Two
+     9  Seven Up
+    10  Clean Sweep
+    11  Grand Larceny
+  """
+
 test "a file that can't be read, or is too big, is refused" with scenarios {
   with_game(() => {
     write_file("pack/full.txt", swap_shop.pad_end(100_000))
@@ -172,7 +197,7 @@ test "the puzzle that help shows can be loaded" with scenarios {
 }
 
 // What the game says after its opening screen, apart from the empty lines, goals and charts.
-fn told(input: Str) -> Text {
+fn screens_without_charts(input: Str) -> Text {
   var lines = List<Text>(), is_left_out = false
   for line in played(input).trim_prefix(played("")).lines() {
     if line.is_empty() or line.starts_with("Tip:") or line.starts_with("Tray:") {
@@ -191,26 +216,9 @@ fn told(input: Str) -> Text {
 
 test "a file's puzzles are numbered, and its first is opened" with scenarios {
   with_game(() => {
-    file = """
-      # Two for a start
-
-      title: Swap Shop
-      tip: One pass is fast.
-      clubs: 3 3
-      swap: red lime
-      ann: _ 3
-      ben: 3 _
-      tray: 2p 3 3p 4p
-
-      title: Open House
-      CLUBS: 3 3
-      swap:  Red
-      ann: _ _
-      ben: _ _
-      tray: 2p 3 3 3p 3p 4p
-      """
-    write_file("My Pack.txt", file)
-    expect told("LOAD My Pack.txt\n4p 2p\nnext\nlist\n") == """
+    shouted = open_house.replace("clubs:", "CLUBS:").replace("swap: red", "swap:  Red")
+    write_file("My Pack.txt", "# Two for a start\n\n{swap_shop}\n{shouted.trim_end()}")
+    expect screens_without_charts("LOAD My Pack.txt\n4p 2p\nnext\nlist\n") == """
       Loaded puzzle 12: Swap Shop (1 solution)
       Loaded puzzle 13: Open House (4 solutions)
       Puzzle 12 of 13: Swap Shop
@@ -225,17 +233,7 @@ test "a file's puzzles are numbered, and its first is opened" with scenarios {
       Puzzle 13 of 13: Open House
       Tray: 2p  3  3  3p  3p  4p
       Next blank, a1: on beat 1, Ann's right hand catches red.
-         1  Fair Trade
-         2  Second Chance
-         3  Fast and Slow
-         4  Mind the Gap
-         5  Stealing the Red Club
-         6  Tit for Tat
-         7  The Apprentice
-         8  Two for Two
-         9  Seven Up
-        10  Clean Sweep
-        11  Grand Larceny
+      {built_in_list}
         12  Swap Shop (solved)
       > 13  Open House
       """
@@ -244,16 +242,8 @@ test "a file's puzzles are numbered, and its first is opened" with scenarios {
 
 test "hints respect every solution, and any of them wins" with scenarios {
   with_game(() => {
-    file = """
-      title: Open House
-      clubs: 3 3
-      swap: red
-      ann: _ _
-      ben: _ _
-      tray: 2p 3 3 3p 3p 4p
-      """
-    write_file("open.txt", file)
-    expect told("load open.txt\n3p 3p\nhint\nclear\n4p 3\nhint\n3 2p\n") == """
+    write_file("open.txt", open_house)
+    expect screens_without_charts("load open.txt\n3p 3p\nhint\nclear\n4p 3\nhint\n3 2p\n") == """
       Loaded puzzle 12: Open House (4 solutions)
       Puzzle 12 of 12: Open House
       Tray: 2p  3  3  3p  3p  4p
@@ -279,42 +269,16 @@ test "hints respect every solution, and any of them wins" with scenarios {
 
 test "a refused load changes nothing" with scenarios {
   with_game(() => {
-    file = """
-      title: Open House
-      clubs: 3 3
-      swap: red
-      ann: _ _
-      ben: _ _
-      tray: 2p 3 3 3p 3p 4p
-
-      # No pass here lands in time.
-      title: Swap Shop
-      tip: One pass is fast.
-      clubs: 3 3
-      swap: red lime
-      ann: _ 3
-      ben: 3 _
-      tray: 3 3p 3p 4p
-      """
-    write_file("bad.txt", file)
-    expect told("3p\nload bad.txt\nload missing.txt\nlist\n3p\n") == """
+    hopeless = swap_shop.replace("2p 3 3p 4p", "3 3p 3p 4p")
+    write_file("bad.txt", "{open_house}\n# No pass here lands in time.\n{hopeless}")
+    expect screens_without_charts("3p\nload bad.txt\nload missing.txt\nlist\n3p\n") == """
       Puzzle 1 of 11: Fair Trade
       Tip:  A 3 lands three beats later. With a p, it's the partner who catches it.
       Tray: 3  3p  4p
       Next blank, b1: on beat 1, Ben's right hand catches blue.
       Can't load bad.txt, line 9: this puzzle has no solution.
       Can't load missing.txt: it can't be read.
-      >  1  Fair Trade
-         2  Second Chance
-         3  Fast and Slow
-         4  Mind the Gap
-         5  Stealing the Red Club
-         6  Tit for Tat
-         7  The Apprentice
-         8  Two for Two
-         9  Seven Up
-        10  Clean Sweep
-        11  Grand Larceny
+      >{built_in_list[1..]}
       Puzzle 1 of 11: Fair Trade
       Tip:  A 3 lands three beats later. With a p, it's the partner who catches it.
       Tray: 3  4p
@@ -327,92 +291,49 @@ test "a refused load changes nothing" with scenarios {
 test "a puzzle that's loaded again keeps its play only if it's the same" with scenarios {
   with_game(() => {
     write_file("a.txt", swap_shop)
-    file_b = """
-      title: Open House
-      clubs: 3 3
-      swap: red
-      ann: _ _
-      ben: _ _
-      tray: 2p 3 3 3p 3p 4p
-      title: Swap Shop
-      tip: One pass is slow.
-      clubs: 3 3
-      swap: red lime
-      ann: _ 3
-      ben: 3 _
-      tray: 2p 3 3p 4p
+    write_file("b.txt", open_house + swap_shop.replace("fast", "slow"))
+    write_file("c.txt", swap_shop.replace("2p 3 3p 4p", "2p 4 4p"))
+    expect screens_without_charts(
+      "load a.txt\n4p 2p\nload b.txt\npuzzle 12\nundo\nlist\nload c.txt\nundo\nlist\n"
+    ) == """
+      Loaded puzzle 12: Swap Shop (1 solution)
+      Puzzle 12 of 12: Swap Shop
+      Tip:  One pass is fast.
+      Tray: 2p  3  3p  4p
+      Next blank, a1: on beat 1, Ann's right hand catches red.
+      Puzzle 12 of 12: Swap Shop
+      Tip:  One pass is fast.
+      Tray: 3  3p
+      Solved! The clubs have changed owners, and both jugglers are steady.
+      Type list to see which puzzles are left.
+      Loaded puzzle 13: Open House (4 solutions)
+      Loaded puzzle 12: Swap Shop (1 solution)
+      Puzzle 13 of 13: Open House
+      Tray: 2p  3  3  3p  3p  4p
+      Next blank, a1: on beat 1, Ann's right hand catches red.
+      Puzzle 12 of 13: Swap Shop
+      Tip:  One pass is slow.
+      Tray: 3  3p
+      Solved! The clubs have changed owners, and both jugglers are steady.
+      Type next for the next puzzle.
+      Puzzle 12 of 13: Swap Shop
+      Tip:  One pass is slow.
+      Tray: 2p  3  3p  4p
+      Next blank, a1: on beat 1, Ann's right hand catches red.
+      {built_in_list}
+      > 12  Swap Shop (solved)
+        13  Open House
+      Loaded puzzle 12: Swap Shop (1 solution)
+      Puzzle 12 has changed, so it starts afresh.
+      Puzzle 12 of 13: Swap Shop
+      Tip:  One pass is fast.
+      Tray: 2p  4  4p
+      Next blank, a1: on beat 1, Ann's right hand catches red.
+      There's nothing to undo.
+      {built_in_list}
+      > 12  Swap Shop
+        13  Open House
       """
-    write_file("b.txt", file_b)
-    file_c = """
-      title: Swap Shop
-      tip: One pass is fast.
-      clubs: 3 3
-      swap: red lime
-      ann: _ 3
-      ben: 3 _
-      tray: 2p 4 4p
-      """
-    write_file("c.txt", file_c)
-    expect told("load a.txt\n4p 2p\nload b.txt\npuzzle 12\nundo\nlist\nload c.txt\nundo\nlist\n")
-      == """
-        Loaded puzzle 12: Swap Shop (1 solution)
-        Puzzle 12 of 12: Swap Shop
-        Tip:  One pass is fast.
-        Tray: 2p  3  3p  4p
-        Next blank, a1: on beat 1, Ann's right hand catches red.
-        Puzzle 12 of 12: Swap Shop
-        Tip:  One pass is fast.
-        Tray: 3  3p
-        Solved! The clubs have changed owners, and both jugglers are steady.
-        Type list to see which puzzles are left.
-        Loaded puzzle 13: Open House (4 solutions)
-        Loaded puzzle 12: Swap Shop (1 solution)
-        Puzzle 13 of 13: Open House
-        Tray: 2p  3  3  3p  3p  4p
-        Next blank, a1: on beat 1, Ann's right hand catches red.
-        Puzzle 12 of 13: Swap Shop
-        Tip:  One pass is slow.
-        Tray: 3  3p
-        Solved! The clubs have changed owners, and both jugglers are steady.
-        Type next for the next puzzle.
-        Puzzle 12 of 13: Swap Shop
-        Tip:  One pass is slow.
-        Tray: 2p  3  3p  4p
-        Next blank, a1: on beat 1, Ann's right hand catches red.
-           1  Fair Trade
-           2  Second Chance
-           3  Fast and Slow
-           4  Mind the Gap
-           5  Stealing the Red Club
-           6  Tit for Tat
-           7  The Apprentice
-           8  Two for Two
-           9  Seven Up
-          10  Clean Sweep
-          11  Grand Larceny
-        > 12  Swap Shop (solved)
-          13  Open House
-        Loaded puzzle 12: Swap Shop (1 solution)
-        Puzzle 12 has changed, so it starts afresh.
-        Puzzle 12 of 13: Swap Shop
-        Tip:  One pass is fast.
-        Tray: 2p  4  4p
-        Next blank, a1: on beat 1, Ann's right hand catches red.
-        There's nothing to undo.
-           1  Fair Trade
-           2  Second Chance
-           3  Fast and Slow
-           4  Mind the Gap
-           5  Stealing the Red Club
-           6  Tit for Tat
-           7  The Apprentice
-           8  Two for Two
-           9  Seven Up
-          10  Clean Sweep
-          11  Grand Larceny
-        > 12  Swap Shop
-          13  Open House
-        """
   })
 }
 
@@ -427,7 +348,7 @@ test "a stray club is blamed past its juggler's steady beats" with scenarios {
       tray: 2 2p 3p 4p
       """
     write_file("uneven.txt", file)
-    expect told("load uneven.txt\n3p 2\nclear\n2p 4p\n") == """
+    expect screens_without_charts("load uneven.txt\n3p 2\nclear\n2p 4p\n") == """
       Loaded puzzle 12: Lopsided (1 solution)
       Puzzle 12 of 12: Lopsided
       Tray: 2  2p  3p  4p
@@ -481,7 +402,7 @@ test "with one club each, a 1 can't be stolen as it's thrown" with scenarios {
       tray: 0 0 1 1p 1s 2p 3p
       """
     write_file("one.txt", file)
-    expect told("load one.txt\n1 1s\nclear\n3p 0 0 1p\na2 2p\n") == """
+    expect screens_without_charts("load one.txt\n1 1s\nclear\n3p 0 0 1p\na2 2p\n") == """
       Loaded puzzle 12: One Each (1 solution)
       Puzzle 12 of 12: One Each
       Tray: 0  0  1  1p  1s  2p  3p
@@ -535,7 +456,7 @@ test "ten blanks and ten different throws have their solutions counted" with sce
       tray: 1 2p 3 3p 4 4p 5 5p 6 7
       """
     write_file("big.txt", file)
-    expect told("load big.txt\n7 6 5p\n") == """
+    expect screens_without_charts("load big.txt\n7 6 5p\n") == """
       Loaded puzzle 12: Anything Goes (158 solutions)
       Puzzle 12 of 12: Anything Goes
       Tray: 1  2p  3  3p  4  4p  5  5p  6  7
@@ -550,7 +471,7 @@ test "ten blanks and ten different throws have their solutions counted" with sce
 
 // What the game says after its opening screen. Each drawing is cut down to one line, which has
 // Ann's throws and then Ben's.
-fn throws_told(input: Str) -> Text {
+fn screens_as_throws(input: Str) -> Text {
   var lines = List<Text>(), rows = List<Text>(), is_drawing = false
   for line in played(input).trim_prefix(played("")).lines() {
     if line.is_empty() { is_drawing = true }
@@ -572,7 +493,7 @@ test "clear leaves a pinned throw, which can go on to win" with scenarios {
   with_game(() => {
     input = "3p\npin a1\n4p\nclear\n3p\n"
     expect played(input).ends_with(solved)
-    expect throws_told(input) == """
+    expect screens_as_throws(input) == """
       [3p]  3    3 / [??]  3    3
       <3p>  3    3 / [??]  3    3
       <3p>  3    3 / [4p]  3    3
@@ -584,7 +505,7 @@ test "clear leaves a pinned throw, which can go on to win" with scenarios {
 
 test "a pinned throw can't be cleared or replaced until it's unpinned" with scenarios {
   with_game(() => {
-    expect throws_told("3p 3\npin b1\nclear b1\nb1 3p\nb1 3\nb1 9\nunpin b1\nb1 3p\n") == """
+    expect screens_as_throws("3p 3\npin b1\nclear b1\nb1 3p\nb1 3\nb1 9\nunpin b1\nb1 3p\n") == """
       [3p]  3    3 / [3 ]  3    3
       [3p]  3    3 / <3 >  3    3
       Ben's throw on beat 1 is pinned.
@@ -599,22 +520,23 @@ test "a pinned throw can't be cleared or replaced until it's unpinned" with scen
 
 test "each refusal of pin or unpin says why, and leaves nothing to undo" with scenarios {
   with_game(() => {
-    expect throws_told("pin a1\npin a2\nunpin b3\npin a4\nunpin b0\npin\nunpin a1\nundo\n") == """
-      Ann has no throw on beat 1 to pin.
-      Ann's throw on beat 2 is part of the puzzle, and can't change.
-      Ben's throw on beat 3 is part of the puzzle, and can't change.
-      There's no beat 4. The table has beats 1 to 3.
-      There's no beat 0. The table has beats 1 to 3.
-      That isn't a throw or a command. Type help to see them.
-      [??]  3    3 / [  ]  3    3
-      There's nothing to undo.
-      """
+    expect screens_as_throws("pin a1\npin a2\nunpin b3\npin a4\nunpin b0\npin\nunpin a1\nundo\n")
+      == """
+        Ann has no throw on beat 1 to pin.
+        Ann's throw on beat 2 is part of the puzzle, and can't change.
+        Ben's throw on beat 3 is part of the puzzle, and can't change.
+        There's no beat 4. The table has beats 1 to 3.
+        There's no beat 0. The table has beats 1 to 3.
+        That isn't a throw or a command. Type help to see them.
+        [??]  3    3 / [  ]  3    3
+        There's nothing to undo.
+        """
   })
 }
 
 test "undo takes back pins in order, and skips lines that changed nothing" with scenarios {
   with_game(() => {
-    expect throws_told("3p\npin a1\nPIN A1\nclear\nunpin a1\nundo\nundo\nundo\nundo\n") == """
+    expect screens_as_throws("3p\npin a1\nPIN A1\nclear\nunpin a1\nundo\nundo\nundo\nundo\n") == """
       [3p]  3    3 / [??]  3    3
       <3p>  3    3 / [??]  3    3
       <3p>  3    3 / [??]  3    3
@@ -630,17 +552,18 @@ test "undo takes back pins in order, and skips lines that changed nothing" with 
 
 test "each puzzle keeps its pins while the player tries others" with scenarios {
   with_game(() => {
-    expect throws_told("puzzle 9\nb6 0\npin b6\n4 3\npuzzle 1\n3p\npuzzle 9\nclear\nundo\n") == """
-      [??] [  ]  4    4p  [  ]  4 / [  ] [  ]  4   [  ]  3p  [  ]
-      [??] [  ]  4    4p  [  ]  4 / [  ] [  ]  4   [  ]  3p  [0 ]
-      [??] [  ]  4    4p  [  ]  4 / [  ] [  ]  4   [  ]  3p  <0 >
-      [4 ] [??]  4    4p  [  ]  4 / [3 ] [  ]  4   [  ]  3p  <0 >
-      [??]  3    3 / [  ]  3    3
-      [3p]  3    3 / [??]  3    3
-      [4 ] [??]  4    4p  [  ]  4 / [3 ] [  ]  4   [  ]  3p  <0 >
-      [??] [  ]  4    4p  [  ]  4 / [  ] [  ]  4   [  ]  3p  <0 >
-      [4 ] [??]  4    4p  [  ]  4 / [3 ] [  ]  4   [  ]  3p  <0 >
-      """
+    expect screens_as_throws("puzzle 9\nb6 0\npin b6\n4 3\npuzzle 1\n3p\npuzzle 9\nclear\nundo\n")
+      == """
+        [??] [  ]  4    4p  [  ]  4 / [  ] [  ]  4   [  ]  3p  [  ]
+        [??] [  ]  4    4p  [  ]  4 / [  ] [  ]  4   [  ]  3p  [0 ]
+        [??] [  ]  4    4p  [  ]  4 / [  ] [  ]  4   [  ]  3p  <0 >
+        [4 ] [??]  4    4p  [  ]  4 / [3 ] [  ]  4   [  ]  3p  <0 >
+        [??]  3    3 / [  ]  3    3
+        [3p]  3    3 / [??]  3    3
+        [4 ] [??]  4    4p  [  ]  4 / [3 ] [  ]  4   [  ]  3p  <0 >
+        [??] [  ]  4    4p  [  ]  4 / [  ] [  ]  4   [  ]  3p  <0 >
+        [4 ] [??]  4    4p  [  ]  4 / [3 ] [  ]  4   [  ]  3p  <0 >
+        """
   })
 }
 
@@ -650,7 +573,7 @@ test "loading a puzzle again keeps its pins just when it keeps its throws" with 
     write_file("tip.txt", swap_shop.replace("fast", "slow"))
     write_file("tray.txt", swap_shop.replace("2p 3 3p 4p", "4p 3p 3 2p"))
     input = "load shop.txt\nb2 2p\npin b2\nload tip.txt\nclear b2\nload tray.txt\nundo\n"
-    expect throws_told(input) == """
+    expect screens_as_throws(input) == """
       Loaded puzzle 12: Swap Shop (1 solution)
       [??]  3 / 3   [  ]
       [??]  3 / 3   [2p]
@@ -668,7 +591,7 @@ test "loading a puzzle again keeps its pins just when it keeps its throws" with 
 
 test "a hint says to unpin a wrong throw before it says to clear it" with scenarios {
   with_game(() => {
-    expect throws_told("b1 4p\npin b1\nhint\nunpin b1\nhint\n") == """
+    expect screens_as_throws("b1 4p\npin b1\nhint\nunpin b1\nhint\n") == """
       [??]  3    3 / [4p]  3    3
       [??]  3    3 / <4p>  3    3
       Hint: Ben's throw on beat 1 is wrong. Type unpin b1
@@ -678,21 +601,11 @@ test "a hint says to unpin a wrong throw before it says to clear it" with scenar
   })
 }
 
-const open_house = """
-  title: Open House
-  clubs: 3 3
-  swap: red
-  ann: _ _
-  ben: _ _
-  tray: 2p 3 3 3p 3p 4p
-
-  """
-
 test "a hint keeps a pinned throw that can still win" with scenarios {
   with_game(() => {
     write_file("open.txt", open_house)
     input = "load open.txt\nb1 4p\npin b1\nb2 3\nhint\nclear b2\nhint\n3p 3p 2p\n"
-    expect throws_told(input) == """
+    expect screens_as_throws(input) == """
       Loaded puzzle 12: Open House (4 solutions)
       [??] [  ] / [  ] [  ]
       [??] [  ] / [4p] [  ]
@@ -710,16 +623,17 @@ test "a hint keeps a pinned throw that can still win" with scenarios {
 test "one pinned throw counts for more than several others" with scenarios {
   with_game(() => {
     write_file("open.txt", open_house)
-    expect throws_told("load open.txt\n3p 3 3 2p\nhint\npin a1\nhint\nunpin a1\nhint\n") == """
-      Loaded puzzle 12: Open House (4 solutions)
-      [??] [  ] / [  ] [  ]
-      [3p] [3 ] / [3 ] [2p]
-      Hint: Ann's throw on beat 1 is wrong. Type clear a1
-      <3p> [3 ] / [3 ] [2p]
-      Hint: Ben's throw on beat 1 is wrong. Type clear b1
-      [3p] [3 ] / [3 ] [2p]
-      Hint: Ann's throw on beat 1 is wrong. Type clear a1
-      """
+    expect screens_as_throws("load open.txt\n3p 3 3 2p\nhint\npin a1\nhint\nunpin a1\nhint\n")
+      == """
+        Loaded puzzle 12: Open House (4 solutions)
+        [??] [  ] / [  ] [  ]
+        [3p] [3 ] / [3 ] [2p]
+        Hint: Ann's throw on beat 1 is wrong. Type clear a1
+        <3p> [3 ] / [3 ] [2p]
+        Hint: Ben's throw on beat 1 is wrong. Type clear b1
+        [3p] [3 ] / [3 ] [2p]
+        Hint: Ann's throw on beat 1 is wrong. Type clear a1
+        """
   })
 }
 
@@ -728,7 +642,7 @@ test "if no solution keeps every pin, a hint gives up the fewest" with scenarios
     write_file("open.txt", open_house)
     pinning = "load open.txt\n3p 3 3 2p\npin b1\npin b2\npin a1\n"
     input = pinning + "hint\nunpin a1\nhint\nclear a1\nhint\n4p\n"
-    expect throws_told(input) == """
+    expect screens_as_throws(input) == """
       Loaded puzzle 12: Open House (4 solutions)
       [??] [  ] / [  ] [  ]
       [3p] [3 ] / [3 ] [2p]
@@ -754,7 +668,7 @@ test "a load says which puzzles start afresh, played or not" with scenarios {
       + swap_shop.replace("Swap Shop", "Second Shop")
     write_file("edit.txt", edited)
     input = "load pack.txt\n4p 2p\npin a1\nload pack.txt\nload edit.txt\nundo\nload pack.txt\n"
-    expect throws_told(input) == """
+    expect screens_as_throws(input) == """
       Loaded puzzle 12: Swap Shop (1 solution)
       Loaded puzzle 13: Open House (4 solutions)
       [??]  3 / 3   [  ]
@@ -779,34 +693,31 @@ test "a load says which puzzles start afresh, played or not" with scenarios {
 
 test "clear says why it does nothing when every throw is pinned" with scenarios {
   with_game(() => {
-    expect throws_told("clear\n4p 3\npin b1\npin a1\nclear\nunpin a1\nclear\nclear\nundo\n") == """
-      [??]  3    3 / [  ]  3    3
-      [4p]  3    3 / [3 ]  3    3
-      [4p]  3    3 / <3 >  3    3
-      <4p>  3    3 / <3 >  3    3
-      Every throw of yours is pinned. To free one, name it, as in unpin a1.
-      [4p]  3    3 / <3 >  3    3
-      [??]  3    3 / <3 >  3    3
-      Every throw of yours is pinned. To free one, name it, as in unpin b1.
-      [4p]  3    3 / <3 >  3    3
-      """
+    expect screens_as_throws("clear\n4p 3\npin b1\npin a1\nclear\nunpin a1\nclear\nclear\nundo\n")
+      == """
+        [??]  3    3 / [  ]  3    3
+        [4p]  3    3 / [3 ]  3    3
+        [4p]  3    3 / <3 >  3    3
+        <4p>  3    3 / <3 >  3    3
+        Every throw of yours is pinned. To free one, name it, as in unpin a1.
+        [4p]  3    3 / <3 >  3    3
+        [??]  3    3 / <3 >  3    3
+        Every throw of yours is pinned. To free one, name it, as in unpin b1.
+        [4p]  3    3 / <3 >  3    3
+        """
   })
 }
 
 test "byte-order marks and spaces before colons load, and don't change a puzzle" with scenarios {
   with_game(() => {
     write_file("joined.txt", "\u{feff}{swap_shop}\u{feff}{open_house}\u{feff}# The end\n")
-    spaced = """
-      title : Swap Shop
-      tip  : One pass is fast.
-      clubs : 3 3
-      swap: red lime
-      ann\t: _ 3
-      ben: 3 _
-      tray: 2p 3 3p 4p
-      """
+    spaced = swap_shop
+      .replace("title:", "title :")
+      .replace("tip:", "tip  :")
+      .replace("clubs:", "clubs :")
+      .replace("ann:", "ann\t:")
     write_file("spaced.txt", spaced)
-    expect throws_told("load joined.txt\n4p 2p\nload spaced.txt\n") == """
+    expect screens_as_throws("load joined.txt\n4p 2p\nload spaced.txt\n") == """
       Loaded puzzle 12: Swap Shop (1 solution)
       Loaded puzzle 13: Open House (4 solutions)
       [??]  3 / 3   [  ]
@@ -823,7 +734,7 @@ test "a title may have (solved) in it, but not at its end" with scenarios {
     write_file("b.txt", swap_shop.replace("Swap Shop", "Easy(SOLVED)  "))
     write_file("c.txt", swap_shop.replace("Swap Shop", "(solved) or not"))
     input = "load a.txt\nload b.txt\nload c.txt\n"
-    expect throws_told(input) == """
+    expect screens_as_throws(input) == """
       Can't load a.txt, line 8: a title can't end in (solved).
       Can't load b.txt, line 1: a title can't end in (solved).
       Loaded puzzle 12: (solved) or not (1 solution)
