@@ -1,0 +1,115 @@
+// Loading a file, and having one refused.
+import server/scenarios { write_file }
+import ../main { with_game }
+import ./output { last_line, played, screens_as_throws, screens_without_charts }
+import ./samples { built_in_list, open_house, swap_shop }
+
+test "a file's puzzles are numbered, and its first is opened" with scenarios {
+  with_game(() => {
+    shouted = open_house.replace("clubs:", "CLUBS:").replace("swap: red", "swap:  Red")
+    write_file("My Pack.txt", "# Two for a start\n\n{swap_shop}\n{shouted.trim_end()}")
+    expect screens_without_charts("LOAD My Pack.txt\n4p 2p\nnext\nlist\n") == """
+      Loaded puzzle 12: Swap Shop (1 solution)
+      Loaded puzzle 13: Open House (4 solutions)
+      Puzzle 12 of 13: Swap Shop
+      Tip:  One pass is fast.
+      Tray: 2p  3  3p  4p
+      Next blank, a1: on beat 1, Ann's right hand catches red.
+      Puzzle 12 of 13: Swap Shop
+      Tip:  One pass is fast.
+      Tray: 3  3p
+      Solved! The clubs have changed owners, and both jugglers are steady.
+      Type next for the next puzzle.
+      Puzzle 13 of 13: Open House
+      Tray: 2p  3  3  3p  3p  4p
+      Next blank, a1: on beat 1, Ann's right hand catches red.
+      {built_in_list}
+        12  Swap Shop (solved)
+      > 13  Open House
+      """
+  })
+}
+
+test "the puzzle that help shows can be loaded" with scenarios {
+  with_game(() => {
+    shown = played("help\n").lines()
+    first = shown.find_where(line => line.contains("title:")) else panic("help has no example")
+    write_file("help.txt", shown[first..first + 7].map(line => line[..26]).join("\n"))
+    expect played("load help.txt\n").contains("\nLoaded puzzle 12: Swap Shop (1 solution)\n")
+  })
+}
+
+test "ten blanks and ten different throws have their solutions counted" with scenarios {
+  with_game(() => {
+    file = """
+      title: Anything Goes
+      clubs: 4 4
+      swap: red
+      ann: _ _ _ _ _
+      ben: _ _ _ _ _
+      tray: 1 2p 3 3p 4 4p 5 5p 6 7
+      """
+    write_file("big.txt", file)
+    expect screens_without_charts("load big.txt\n7 6 5p\n") == """
+      Loaded puzzle 12: Anything Goes (158 solutions)
+      Puzzle 12 of 12: Anything Goes
+      Tray: 1  2p  3  3p  4  4p  5  5p  6  7
+      Next blank, a1: on beat 1, Ann's right hand catches red.
+      Puzzle 12 of 12: Anything Goes
+      Tray: 1  2p  3  3p  4  4p  5
+      Next blank, b2: on beat 2, Ben's left hand catches lime.
+      Look out: gold and blue are due in Ben's right hand on beat 7.
+      """
+  })
+}
+
+test "a file that can't be read, or is too big, is refused" with scenarios {
+  with_game(() => {
+    write_file("pack/full.txt", swap_shop.pad_end(100_000))
+    write_file("pack/over.txt", swap_shop.pad_end(100_001))
+    expect played("load pack/full.txt\n").contains("\nLoaded puzzle 12: Swap Shop (1 solution)\n")
+    expect last_line("load pack/over.txt\n") == "Can't load pack/over.txt: it's over 100,000 bytes."
+    for file in ["pack", "pack/Full.txt", "a\0b"] {
+      expect last_line("load {file}\n") == "Can't load {file}: it can't be read."
+    }
+
+    expect last_line("load\n") == "That isn't a throw or a command. Type help to see them."
+  })
+}
+
+test "a refused load changes nothing" with scenarios {
+  with_game(() => {
+    hopeless = swap_shop.replace("2p 3 3p 4p", "3 3p 3p 4p")
+    write_file("bad.txt", "{open_house}\n# No pass here lands in time.\n{hopeless}")
+    expect screens_without_charts("3p\nload bad.txt\nload missing.txt\nlist\n3p\n") == """
+      Puzzle 1 of 11: Fair Trade
+      Tip:  A 3 lands three beats later. With a p, it's the partner who catches it.
+      Tray: 3  3p  4p
+      Next blank, b1: on beat 1, Ben's right hand catches blue.
+      Can't load bad.txt, line 9: this puzzle has no solution.
+      Can't load missing.txt: it can't be read.
+      >{built_in_list[1..]}
+      Puzzle 1 of 11: Fair Trade
+      Tip:  A 3 lands three beats later. With a p, it's the partner who catches it.
+      Tray: 3  4p
+      Solved! The clubs have changed owners, and both jugglers are steady.
+      Type next for the next puzzle.
+      """
+  })
+}
+
+test "a title may have (solved) in it, but not at its end" with scenarios {
+  with_game(() => {
+    write_file("a.txt", open_house + "\n" + swap_shop.replace("Swap Shop", "Fair Trade (solved)"))
+    write_file("b.txt", swap_shop.replace("Swap Shop", "Easy(SOLVED)  "))
+    write_file("c.txt", swap_shop.replace("Swap Shop", "(solved) or not"))
+    input = "load a.txt\nload b.txt\nload c.txt\n"
+    expect screens_as_throws(input) == """
+      Can't load a.txt, line 8: a title can't end in (solved).
+      Can't load b.txt, line 1: a title can't end in (solved).
+      Loaded puzzle 12: (solved) or not (1 solution)
+      [??]  3 / 3   [  ]
+      """
+    expect played(input + "list\n").ends_with("  11  Grand Larceny\n> 12  (solved) or not\n")
+  })
+}
