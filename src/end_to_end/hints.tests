@@ -109,3 +109,23 @@ test "if no solution keeps every pin, a hint gives up the fewest" with scenarios
     expect played(input).contains("\nSolved!")
   })
 }
+
+test "between equally near solutions, a hint goes by the tray's order" with scenarios {
+  with_game(() => {
+    low = open_house.replace("Open House", "Low First")
+    high = low.replace("Low", "High").replace("2p 3 3 3p 3p 4p", "4p 3p 3p 3 3 2p")
+    write_file("ties.txt", low + high)
+    expect screens_without_charts("load ties.txt\nhint\nnext\nhint\n") == """
+      Loaded puzzle 12: Low First (4 solutions)
+      Loaded puzzle 13: High First (4 solutions)
+      Puzzle 12 of 13: Low First
+      Tray: 2p  3  3  3p  3p  4p
+      Next blank, a1: on beat 1, Ann's right hand catches red.
+      Hint: type a1 3p
+      Puzzle 13 of 13: High First
+      Tray: 4p  3p  3p  3  3  2p
+      Next blank, a1: on beat 1, Ann's right hand catches red.
+      Hint: type a1 4p
+      """
+  })
+}

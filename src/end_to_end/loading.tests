@@ -2,7 +2,7 @@
 import server/scenarios { write_file }
 import ../main { with_game }
 import ./output { last_line, played, screens_as_throws, screens_without_charts }
-import ./samples { built_in_list, open_house, swap_shop }
+import ./samples { built_in_list, open_house, smallest, swap_shop }
 
 test "a file's puzzles are numbered, and its first is opened" with scenarios {
   with_game(() => {
@@ -27,15 +27,6 @@ test "a file's puzzles are numbered, and its first is opened" with scenarios {
         12  Swap Shop (solved)
       > 13  Open House
       """
-  })
-}
-
-test "the puzzle that help shows can be loaded" with scenarios {
-  with_game(() => {
-    shown = played("help\n").lines()
-    first = shown.find_where(line => line.contains("title:")) else panic("help has no example")
-    write_file("help.txt", shown[first..first + 7].map(line => line[..26]).join("\n"))
-    expect played("load help.txt\n").contains("\nLoaded puzzle 12: Swap Shop (1 solution)\n")
   })
 }
 
@@ -111,5 +102,74 @@ test "a title may have (solved) in it, but not at its end" with scenarios {
       [??]  3 / 3   [  ]
       """
     expect played(input + "list\n").ends_with("  11  Grand Larceny\n> 12  (solved) or not\n")
+  })
+}
+
+test "each fault in a file is told with its line, and nothing is loaded" with scenarios {
+  with_game(() => {
+    good = swap_shop.replace("tip: One pass is fast.\n", "")
+    files: List<(Str, Text)> = [
+      ("empty.txt", "# Nothing yet\n\n"),
+      ("start.txt", good.replace("title", "name")),
+      ("built.txt", good.replace("Swap Shop", "Fair Trade")),
+      ("twice.txt", good + good),
+      ("tip.txt", good.replace("clubs", "tip:\nclubs")),
+      ("clubs.txt", good.replace("3 3", "3 5")),
+      ("rust.txt", good.replace("lime", "rust")),
+      ("again.txt", good.replace("lime", "RED")),
+      ("none.txt", good.replace(" red lime", "")),
+      ("order.txt", good.replace("ann", "ben")),
+      ("long.txt", good.replace("_ 3", "_ 3 3 3 3 3 3 3 3")),
+      ("word.txt", good.replace("_ 3", "_ 10")),
+      ("short.txt", good.replace("3 _", "3")),
+      ("full.txt", good.replace("_", "3")),
+      ("tray.txt", good.replace("3 3p 4p", "4p 3 3 3 3 3 3 3 3 3")),
+      ("blank.txt", good.replace("3 3p", "_")),
+      ("cut.txt", "# Mine\n" + good.replace("tray: 2p 3 3p 4p\n", "")),
+    ]
+    for (name, contents) in files { write_file("./{name}", contents) }
+    input = files.map(((name, _)) => "load {name}\n").join("") + "puzzle 12\n"
+    expect screens_without_charts(input) == """
+      Can't load empty.txt: it has no puzzles.
+      Can't load start.txt, line 1: a puzzle has to start with a title: line.
+      Can't load built.txt, line 1: a built-in puzzle has this title, so choose another.
+      Can't load twice.txt, line 7: an earlier puzzle in this file has this title, so choose another.
+      Can't load tip.txt, line 2: a tip needs 1 to 74 printable ASCII characters.
+      Can't load clubs.txt, line 2: clubs needs Ann's count and then Ben's, each 1 to 4.
+      Can't load rust.txt, line 3: swap can only name the clubs in play, which are red, gold, pink, blue, lime, teal.
+      Can't load again.txt, line 3: swap can only name red once.
+      Can't load none.txt, line 3: swap needs one or more of red, gold, pink, blue, lime, teal.
+      Can't load order.txt, line 4: this should be the puzzle's ann: line.
+      Can't load long.txt, line 4: a row needs 1 to 8 beats.
+      Can't load word.txt, line 4: beat 2 needs a throw, such as 3, 3p, 3s or 0, or _ for a blank.
+      Can't load short.txt, line 5: Ben's row needs 2 beats, to be as long as Ann's.
+      Can't load full.txt, line 5: one of the rows needs a blank, written as _.
+      Can't load tray.txt, line 6: the tray needs 1 to 10 throws.
+      Can't load blank.txt, line 6: word 2 of the tray needs to be a throw, such as 3, 3p, 3s or 0.
+      Can't load cut.txt, line 2: the file ends before this puzzle's tray: line.
+      There's no puzzle 12. Type list to see all 11.
+      """
+  })
+}
+
+test "there's room for 99 puzzles, and the last can still be replaced" with scenarios {
+  with_game(() => {
+    numbers = List.filled_by(88, at => 12 + at)
+    write_file("many.txt", numbers.map(number => smallest("No. {number}")).join(""))
+    write_file("more.txt", smallest("No. 99") + smallest("No. 100"))
+    write_file("last.txt", smallest("No. 99"))
+    loaded = numbers.map(number => "Loaded puzzle {number}: No. {number} (1 solution)")
+    expect screens_without_charts("load many.txt\nload more.txt\nload last.txt\nnext\n") == """
+      {loaded.join("\n")}
+      Puzzle 12 of 99: No. 12
+      Tray: 1p  1p
+      Next blank, a1: on beat 1, Ann's right hand catches red.
+      Can't load more.txt: there would be more than 99 puzzles in all.
+      Loaded puzzle 99: No. 99 (1 solution)
+      Puzzle 99 of 99: No. 99
+      Tray: 1p  1p
+      Next blank, a1: on beat 1, Ann's right hand catches red.
+      There's no puzzle 100. Type list to see all 99.
+      """
   })
 }

@@ -35,3 +35,8 @@ pub const built_in_list = """
     10  Clean Sweep
     11  Grand Larceny
   """
+
+// One beat, with one club each.
+pub fn smallest(title: Str) -> Text {
+  "title: {title}\nclubs: 1 1\nswap: red\nann: _\nben: _\ntray: 1p 1p\n"
+}

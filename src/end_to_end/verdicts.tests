@@ -2,6 +2,7 @@
 import server/scenarios { write_file }
 import ../main { with_game }
 import ./output { played, screens_without_charts }
+import ./samples { smallest }
 
 test "a collision of three clubs names and marks all three" with scenarios {
   with_game(() => {
@@ -117,5 +118,121 @@ test "with one club each, a 1 can't be stolen as it's thrown" with scenarios {
       Tray: 0  0  1p  2p  3p
       """
     expect played("load one.txt\n1 1s\n").contains(screen)
+  })
+}
+
+test "drops, collisions, empty hands and clubs that don't cross are each named" with scenarios {
+  with_game(() => {
+    input = """
+      puzzle 9
+      0
+      clear
+      5p 4p 3 4 0 4s
+      puzzle 8
+      3 3p 2p 3 4
+      puzzle 5
+      3s
+      clear
+      4 3p 3 1
+      puzzle 2
+      3p 3p 3 3
+      puzzle 4
+      4 4p 3 3p
+      """
+    expect screens_without_charts(input) == """
+      Puzzle 9 of 11: Seven Up
+      Tip:  There's nothing spare in the tray. Find a place for the 0 first.
+      Tray: 0  3  4  4p  4s  5p  5s
+      Next blank, a1: on beat 1, Ann's right hand catches red.
+      Puzzle 9 of 11: Seven Up
+      Tip:  There's nothing spare in the tray. Find a place for the 0 first.
+      Tray: 3  4  4p  4s  5p  5s
+      Drop on beat 1: Ann's right hand is resting when red comes down.
+      Type undo or clear to try again, or hint if you're stuck.
+      Puzzle 9 of 11: Seven Up
+      Tip:  There's nothing spare in the tray. Find a place for the 0 first.
+      Tray: 0  3  4  4p  4s  5p  5s
+      Next blank, a1: on beat 1, Ann's right hand catches red.
+      Puzzle 9 of 11: Seven Up
+      Tip:  There's nothing spare in the tray. Find a place for the 0 first.
+      Tray: 5s
+      Collision on beat 5: Ann's right hand catches red, gold, blue and lime.
+      Type undo or clear to try again, or hint if you're stuck.
+      Puzzle 8 of 11: Two for Two
+      Tip:  Work backward. Which throws can fill the beats after the bar?
+      Tray: 2p  3  3  3p  4  4p  4s
+      Next blank, a2: on beat 2, Ann's left hand catches gold.
+      Puzzle 8 of 11: Two for Two
+      Tip:  Work backward. Which throws can fill the beats after the bar?
+      Tray: 4p  4s
+      Collision on beat 5: Ann's right hand catches gold, lime and teal.
+      Type undo or clear to try again, or hint if you're stuck.
+      Puzzle 5 of 11: Stealing the Red Club
+      Tip:  With an s, an empty hand snatches the partner's next club, a beat early.
+      Tray: 1  3  3p  3s  4
+      Next blank, a1: on beat 1, Ann's right hand catches red.
+      Puzzle 5 of 11: Stealing the Red Club
+      Tip:  With an s, an empty hand snatches the partner's next club, a beat early.
+      Tray: 1  3  3p  4
+      Collision on beat 1: Ann's right hand catches both red and lime.
+      Type undo or clear to try again, or hint if you're stuck.
+      Puzzle 5 of 11: Stealing the Red Club
+      Tip:  With an s, an empty hand snatches the partner's next club, a beat early.
+      Tray: 1  3  3p  3s  4
+      Next blank, a1: on beat 1, Ann's right hand catches red.
+      Puzzle 5 of 11: Stealing the Red Club
+      Tip:  With an s, an empty hand snatches the partner's next club, a beat early.
+      Tray: 3s
+      Empty hand on beat 4: Ben's left hand has no club to throw.
+      Type undo or clear to try again, or hint if you're stuck.
+      Puzzle 2 of 11: Second Chance
+      Tip:  Red has already gone up. Watch for the beat when it comes down again.
+      Tray: 3  3  3p  3p
+      Next blank, a3: on beat 3, Ann's right hand catches pink.
+      Puzzle 2 of 11: Second Chance
+      Tip:  Red has already gone up. Watch for the beat when it comes down again.
+      Tray: empty
+      Both are steady, but the red club ends with Ann.
+      Type undo or clear to try again, or hint if you're stuck.
+      Puzzle 4 of 11: Mind the Gap
+      Tip:  A 0 is an empty hand at rest, so nothing may land there.
+      Tray: 1p  3  3p  4  4p
+      Next blank, a1: on beat 1, Ann's right hand catches red.
+      Puzzle 4 of 11: Mind the Gap
+      Tip:  A 0 is an empty hand at rest, so nothing may land there.
+      Tray: 1p
+      Both are steady, but the red club ends with Ann.
+      Type undo or clear to try again, or hint if you're stuck.
+      """
+  })
+}
+
+test "a steal with a full hand is a failed steal if there's no club to steal" with scenarios {
+  with_game(() => {
+    one = "title: One Beat\nclubs: 2 1\nswap: red\nann: _\nben: _\ntray: 1p 2p 1s\n"
+    write_file("one.txt", one.replace("\n", "\r\n"))
+    write_file("bare.txt", smallest("Bare").replace("red", "red blue"))
+    expect screens_without_charts("load one.txt\n1s\na2 1p\nclear\nload bare.txt\n1p 1p\n") == """
+      Loaded puzzle 12: One Beat (1 solution)
+      Puzzle 12 of 12: One Beat
+      Tray: 1p  2p  1s
+      Next blank, a1: on beat 1, Ann's right hand catches red.
+      Puzzle 12 of 12: One Beat
+      Tray: 1p  2p
+      Failed steal on beat 1: Ann's right hand finds no club due for Ben on beat 2.
+      Type undo or clear to try again, or hint if you're stuck.
+      There's no beat 2. The table has only beat 1.
+      Puzzle 12 of 12: One Beat
+      Tray: 1p  2p  1s
+      Next blank, a1: on beat 1, Ann's right hand catches red.
+      Loaded puzzle 13: Bare (1 solution)
+      Puzzle 13 of 13: Bare
+      Tray: 1p  1p
+      Next blank, a1: on beat 1, Ann's right hand catches red.
+      Puzzle 13 of 13: Bare
+      Tray: empty
+      Solved! The clubs have changed owners, and both jugglers are steady.
+      Type list to see which puzzles are left.
+      """
   })
 }
