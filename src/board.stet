@@ -15,10 +15,9 @@ pub spec fn Puzzle.has_blank(self, hand: Hand) -> Bool {
 }
 
 // Refuses a hand that isn't one of the puzzle's blanks.
-fn Puzzle.turn_of_blank(self, hand: Hand) -> Int {
+fn Puzzle.check_blank(self, hand: Hand) {
   if not (1 <= hand.beat <= @beats()) { fail Refusal.no_such_beat(hand.beat) }
   if @given[hand.turn()] is not none { fail Refusal.not_a_blank(hand) }
-  hand.turn()
 }
 
 pub type Board {
@@ -133,7 +132,8 @@ pub fn Board.set(edit self, hand: Hand, entry: Throw?) {
     }
   }
 
-  turn = @puzzle.turn_of_blank(hand)
+  @puzzle.check_blank(hand)
+  turn = hand.turn()
   if @pins.has(hand) { fail Refusal.pinned(hand) }
   if entry is some(throw) and @routine[turn] != throw and @remaining(throw) <= 0 {
     fail Refusal.none_left(throw)
@@ -153,15 +153,17 @@ pub fn Board.pin(edit self, hand: Hand) {
   claim succeeds == (@puzzle.has_blank(hand) and @routine[hand.turn()] is not none)
   claim @is_same_but_for_pin(old self, hand) and @pins.has(hand) == succeeds
 
-  if @routine[@puzzle.turn_of_blank(hand)] is none { fail Refusal.nothing_to_pin(hand) }
+  @puzzle.check_blank(hand)
+  if @routine[hand.turn()] is none { fail Refusal.nothing_to_pin(hand) }
   @pins.add(hand)
 }
 
+// A blank that isn't pinned is left as it is, but a hand that isn't a blank is refused.
 pub fn Board.unpin(edit self, hand: Hand) {
   claim succeeds == @puzzle.has_blank(hand)
   claim @is_same_but_for_pin(old self, hand) and not @pins.has(hand)
 
-  _ = @puzzle.turn_of_blank(hand)
+  @puzzle.check_blank(hand)
   @pins.swap_remove(hand)
 }
 
@@ -172,33 +174,32 @@ pub spec fn Board.is_fixed(self, turn: Int) -> Bool {
   @puzzle.given[turn] is not none or any hand in @pins { hand.turn() == turn }
 }
 
-// This board, with each blank emptied unless it's pinned. Refuses if the player has throws, and all
-// of them are pinned.
-pub fn Board.cleared(self) -> Board {
+// Empties each blank unless it's pinned. Refuses if the player has throws, and all are pinned.
+pub fn Board.clear(edit self) {
+  claim @puzzle == old @puzzle and identical(@pins, old @pins)
   claim fails
-    == (@pins.size > 0 and every turn, entry in @routine { entry is none or @is_fixed(turn) })
+    == (@pins.size > 0 and every turn, entry in old @routine { entry is none or @is_fixed(turn) })
   claim if fails Refusal(reason) {
     reason is :all_pinned(first)
       and @pins.has(first)
       and every hand in @pins { first.turn() <= hand.turn() }
   }
 
-  claim if succeeds { result.puzzle == @puzzle and identical(result.pins, @pins) }
-  claim if succeeds {
-    every turn, entry in result.routine {
-      entry == if @is_fixed(turn) { @routine[turn] } else { none }
-    }
+  claim every turn, entry in @routine {
+    entry == if @is_fixed(turn) { old @routine[turn] } else { none }
   }
 
-  routine = List.filled_by(@routine.size, turn => {
+  cleared = List.filled_by(@routine.size, turn => {
     if @pins.has(Hand.of_turn(turn)) { @routine[turn] } else { @puzzle.given[turn] }
   })
 
-  if routine == @routine and @pins.keys().min_by(hand => hand.turn()) is some(first) {
+  // Clearing takes away every throw of the player's that isn't pinned. So if it would change
+  // nothing, any throws that they have are pinned, and they have some just when there's a pin.
+  if cleared == @routine and @pins.keys().min_by(hand => hand.turn()) is some(first) {
     fail Refusal.all_pinned(first)
   }
 
-  Board { ..self, routine }
+  @routine = cleared
 }
 
 pub spec fn Board.wins(self) -> Bool {

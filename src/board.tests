@@ -66,11 +66,14 @@ test "only a throw of the player's can be pinned" {
 test "clearing keeps the puzzle's own throws and the pinned ones" {
   var board = sample()
   for hand in [ann(1), ben(2)] { board.set(hand, :pass(3)) }
-  expect board.cleared() == sample()
+  var pinned = copy board
+  board.clear()
+  expect board == sample()
 
-  board.pin(ben(2))
-  expect board.cleared().routine == [none, none, :own(3), :pass(3)]
-  expect board.cleared().pins == board.pins
+  pinned.pin(ben(2))
+  pinned.clear()
+  expect pinned.routine == [none, none, :own(3), :pass(3)]
+  expect pinned.pins == Set.of([ben(2)])
 }
 
 type Beat = Int where 0 <= it <= 3

@@ -2,12 +2,16 @@
 import ./jugglers { Hand, Juggler }
 import ./throws { Throw }
 
-pub type Command =
+// A command that edits the open puzzle's board, and that undo can take back.
+pub type Change =
   | fill(List<Throw>)  // the next blanks, in reading order
   | set(Hand, Throw?)
   | clear
   | pin(Hand)
   | unpin(Hand)
+
+pub type Command =
+  | change(Change)
   | undo
   | hint
   | list
@@ -36,6 +40,12 @@ pub fn parse(line: Str) -> Command? {
     ["list"] => :list
     ["puzzle", number] => :open(try number.to_int())
     ["next"] => :next
+    else => :change(try parse_change(words))
+  }
+}
+
+fn parse_change(words: [Str]) -> Change? {
+  match words {
     ["clear"] => :clear
     ["clear", address] => :set(try parse_hand(address), none)
     ["pin", address] => :pin(try parse_hand(address))

@@ -1,12 +1,12 @@
 test parse {
   ""         => :show
   "  QUIT "  => :quit
-  "3p"       => :fill([:pass(3)])
-  "4P 0  3s" => :fill([:pass(4), :rest, :steal(3)])
-  "b12 3"    => :set(Hand { juggler: :ben, beat: 12 }, :own(3))
-  "clear A2" => :set(Hand { juggler: :ann, beat: 2 }, none)
-  "PIN A1"   => :pin(Hand { juggler: :ann, beat: 1 })
-  "unpin b0" => :unpin(Hand { juggler: :ben, beat: 0 })
+  "3p"       => :change(:fill([:pass(3)]))
+  "4P 0  3s" => :change(:fill([:pass(4), :rest, :steal(3)]))
+  "b12 3"    => :change(:set(Hand { juggler: :ben, beat: 12 }, :own(3)))
+  "clear A2" => :change(:set(Hand { juggler: :ann, beat: 2 }, none))
+  "PIN A1"   => :change(:pin(Hand { juggler: :ann, beat: 1 }))
+  "unpin b0" => :change(:unpin(Hand { juggler: :ben, beat: 0 }))
 }
 
 test file_to_load {

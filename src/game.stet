@@ -2,18 +2,16 @@
 part game/loading, game/screen, specs/loading
 
 import colors { ColorSupport }
-import ./attempt { Attempt, may_undo }
+import ./attempt { Attempt }
 import ./board { Board }
 import ./chart
 import ./commands { Command }
 import ./commentary
 import ./help
-import ./jugglers { Hand }
 import ./levels { Level }
 import ./puzzle_file { Entry }
 import ./refusals { Refusal }
 import ./solver
-import ./throws { Throw }
 
 // `levels` and `attempts` are in step, and `current` is the position of the open puzzle in both.
 // A position counts from 0, so it's one less than the puzzle's number.
@@ -69,11 +67,11 @@ pub fn Game.respond(edit self, command: Command) -> List<Text> {
     now = @attempts[old @current].board
     now.routine[hand.turn()] == (old self).board().routine[hand.turn()]
       and (now.pins.has(hand)
-        or command == :unpin(hand)
+        or command == :change(:unpin(hand))
         or (command is :undo and now.is_same_but_for_pin((old self).board(), hand)))
   }
 
-  claim if command is :pin(hand) | :unpin(hand) {
+  claim if command is :change(:pin(hand) | :unpin(hand)) {
     @current == old @current and @board().is_same_but_for_pin((old self).board(), hand)
   }
 
@@ -84,66 +82,26 @@ fn Game.run(edit self, command: Command) -> List<Text> {
   claim if fails { identical(self, old self) }
 
   // A clear that isn't refused takes a throw away, unless the player has none.
-  claim if command is :clear and succeeds {
+  claim if command is :change(:clear) and succeeds {
     @board().routine != (old self).board().routine or @board().routine == @board().puzzle.given
   }
 
   match command {
-    :fill(throws) => @change_to(filled(@board(), throws))
-    :set(hand, entry) => @change_to(with_entry(@board(), hand, entry))
-    :clear => @change_to(@board().cleared())
-    :pin(hand) => @change_to(with_pin(@board(), hand))
-    :unpin(hand) => @change_to(without_pin(@board(), hand))
-    :undo => @undo()
-    :hint => [commentary.hint_line(solver.hint(@board()))]
-    :list => @list()
+    :change(change) => @attempts[@current].change(change)
+    :undo => @attempts[@current].undo()
     :open(number) => @open(number)
     :next => @open(@current + 2)
-    :show => @screen()
-    :help => help.text.lines().map(line => copy line)
-    :quit => ["The clubs go back in the bag."]
+    :show => {}
+    :hint => return [commentary.hint_line(solver.hint(@board()))]
+    :list => return @list()
+    :help => return help.text.lines().map(line => copy line)
+    :quit => return ["The clubs go back in the bag."]
   }
-}
 
-fn Game.change_to(edit self, take changed: Board) -> List<Text> {
-  proved require changed.puzzle == @board().puzzle and may_undo(changed, @board())
-
-  @attempts[@current].change_to(changed)
   @screen()
 }
 
-fn Game.undo(edit self) -> List<Text> {
-  @attempts[@current].undo()
-  @screen()
-}
-
-fn Game.open(edit self, number: Int) -> List<Text> {
+fn Game.open(edit self, number: Int) {
   if not (1 <= number <= @attempts.size) { fail Refusal.no_such_puzzle(number, @attempts.size) }
-
   @current = number - 1
-  @screen()
-}
-
-fn filled(take board: Board, throws: [Throw]) -> Board {
-  for placed, throw in throws {
-    hand = board.first_blank() else fail Refusal.too_many_throws(placed)
-    board.set(hand, throw)
-  }
-
-  board
-}
-
-fn with_entry(take board: Board, hand: Hand, entry: Throw?) -> Board {
-  board.set(hand, entry)
-  board
-}
-
-fn with_pin(take board: Board, hand: Hand) -> Board {
-  board.pin(hand)
-  board
-}
-
-fn without_pin(take board: Board, hand: Hand) -> Board {
-  board.unpin(hand)
-  board
 }

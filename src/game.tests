@@ -1,4 +1,5 @@
 import random
+import ./commands { Change }
 import ./game/player {
   blank_addresses, shown_in_blanks, shown_in_tray, solved_titles, supply_word, typed,
 }
@@ -25,9 +26,13 @@ fn true_objections(screen: [Text], words: [Text]) -> List<Text> {
   objections
 }
 
-test "no command makes the game panic" (commands: List<Command>) {
+// Few generated commands are changes, so each step has one as well.
+test "no command makes the game panic" (steps: List<(Command, Change)>) {
   var game = Game.new(:plain)
-  for command in commands { expect not game.respond(command).is_empty() }
+  for (command, change) in steps {
+    expect not game.respond(command).is_empty()
+    expect not game.respond(:change(change)).is_empty()
+  }
 }
 
 test "throws are refused just when there's a reason, and the reason is true" (seed: u32) {

@@ -1,5 +1,6 @@
 import random
 import ../plays
+import ../throws { Throw }
 import ./player { blank_addresses, solve, solved_titles, typed }
 
 test "the screen shows the open puzzle, and the rehearsal of its own board" {
@@ -14,7 +15,14 @@ test "the screen shows the open puzzle, and the rehearsal of its own board" {
       + ["Tip:  {shown.tip else panic("a built-in puzzle has a tip")}", ""]
     expected += chart.draw(board, board.rehearse(), :plain) + ["", commentary.tray_line(board)]
     expected += commentary.verdict_lines(goal, board.rehearse())
-    expect game.change_to(board).first_items(expected.size) == expected
+
+    var placed = List<Throw>()
+    for turn, entry in board.routine {
+      if shown.puzzle.given[turn] is none and entry is some(throw) { placed.push(throw) }
+    }
+
+    _ = typed(edit game, "clear")
+    expect game.respond(:change(:fill(placed))).first_items(expected.size) == expected
   }
 }
 
@@ -30,7 +38,7 @@ test "however the blanks are filled, the screen fits in 80 columns" (seed: u32) 
   for _ in 0..30 {
     // Undoing each fault lets the play reach the later beats.
     throw = rng.choice(game.board().tray()) else break
-    lines = game.respond(:fill([throw]))
+    lines = game.respond(:change(:fill([throw])))
     expect lines.filter(line => line.size > 80) == []
     if game.board().rehearse().verdict is not :waiting { _ = game.respond(:undo) }
   }
