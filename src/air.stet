@@ -42,8 +42,7 @@ pub fn Air.new(pattern: Pattern) -> Air {
     flight.course() == rulebook.first_course(flight.club, pattern)
   }
 
-  in_play = Club.all.filter(club => club.first_beat <= pattern.clubs_of(club.first_owner))
-  Air { turn: 0, flights: in_play.map(club => first_flight(club, pattern)) }
+  Air { turn: 0, flights: pattern.clubs_in_play().map(club => first_flight(club, pattern)) }
 }
 
 pub fn first_flight(club: Club, pattern: Pattern) -> Flight {

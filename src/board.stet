@@ -6,7 +6,15 @@ import ./rulebook
 import ./throws { Throw }
 
 // `given` has an entry for each turn, which is none for a blank. `supply` is what may fill them.
+// A file calls that `tray`, since it's the tray at the start. Board.tray is what's left of it.
 pub data Puzzle { goal: Goal, given: List<Throw?>, supply: List<Throw> } where given.size % 2 == 0
+
+// Weaves Ann's row and Ben's into one entry for each turn, in reading order.
+pub fn weave_rows(anns: [Throw?], bens: [Throw?]) -> List<Throw?> {
+  require anns.size == bens.size
+
+  List.filled_by(2 * anns.size, turn => if turn % 2 == 0 { anns[turn / 2] } else { bens[turn / 2] })
+}
 
 pub fn Puzzle.beats(self) -> Int { @given.size / 2 }
 

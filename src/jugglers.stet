@@ -32,6 +32,11 @@ pub fn Pattern.clubs_of(self, juggler: Juggler) -> ClubCount {
   if juggler is :ann { @ann } else { @ben }
 }
 
+// Ann's clubs, and then Ben's.
+pub fn Pattern.clubs_in_play(self) -> List<Club> {
+  Club.all.filter(club => club.first_beat <= @clubs_of(club.first_owner))
+}
+
 // One juggler's hand on one beat. The first beat is 1, and each juggler's hands alternate.
 pub data Hand { juggler: Juggler, beat: Int }
 

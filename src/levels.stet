@@ -1,5 +1,5 @@
 // The puzzles, from easiest to hardest. Each has exactly one solution.
-import ./board { Puzzle }
+import ./board { Puzzle, weave_rows }
 import ./jugglers { Club, Pattern }
 import ./rehearsal { Goal }
 import ./throws { Throw }
@@ -119,21 +119,15 @@ pub const all: List<Level> = [
 
 // Builds a puzzle from each juggler's row, in which _ is a blank.
 pub fn puzzle(pattern: Pattern, named: [Club], ann: Str, ben: Str, supply: Str) -> Puzzle {
-  require ann.words().count() == ben.words().count()
-
-  var given = List<Throw?>()
-  bens = ben.words().list()
-  for at, word in ann.words().list() {
-    for cell in [word, bens[at]] {
-      given.push(if cell == "_" { none } else { parsed(cell) })
-    }
-  }
-
   Puzzle {
     goal: Goal { pattern, named: copy named },
-    given,
+    given: weave_rows(parse_entries(ann), parse_entries(ben)),
     supply: supply.words().map(word => parsed(word)),
   }
+}
+
+fn parse_entries(words: Str) -> List<Throw?> {
+  words.words().map(word => if word == "_" { none } else { some(parsed(word)) })
 }
 
 fn parsed(word: Str) -> Throw { throws.parse(word) else panic("not a throw: {word}") }

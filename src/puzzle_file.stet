@@ -1,6 +1,5 @@
 // Reads the puzzles that a player has written, and refuses a file at its first fault.
-import ./air { Air }
-import ./board { Puzzle }
+import ./board { Puzzle, weave_rows }
 import ./jugglers { Club, ClubCount, Pattern }
 import ./levels { Level, Title }
 import ./rehearsal { Goal }
@@ -127,10 +126,7 @@ fn Reader.puzzle(edit self, title: Line) -> Puzzle {
     fail ben_line.fault("Ben's row needs {anns.size.with_noun("beat")}, to be as long as Ann's")
   }
 
-  given = List.filled_by(2 * anns.size, turn => {
-    if turn % 2 == 0 { anns[turn / 2] } else { bens[turn / 2] }
-  })
-
+  given = weave_rows(anns, bens)
   if not given.has(none) {
     fail ben_line.fault("one of the rows needs a blank, written as _")
   }
@@ -159,7 +155,7 @@ fn Line.pattern(self) -> Pattern {
 }
 
 fn Line.clubs(self, pattern: Pattern) -> List<Club> {
-  in_play = Air.new(pattern).flights.map(flight => flight.club)
+  in_play = pattern.clubs_in_play()
   choices = in_play.map(club => club.name).join(", ")
   var named = List<Club>()
   for word in @words() {
