@@ -5,7 +5,9 @@ import ./rehearsal { Goal }
 import ./throws { Throw }
 
 // The list marks a solved puzzle with this word after its title.
-pub type Title = Text where not it.lower_ascii().ends_with("(solved)")
+pub fn looks_solved(title: Str) -> Bool { title.lower_ascii().ends_with("(solved)") }
+
+pub type Title = Text where not looks_solved(it)
 
 pub data Level { title: Title, tip: Text?, puzzle: Puzzle }
 

@@ -45,22 +45,11 @@ pub fn read(contents: [u8], known: [Level]) -> List<Entry> {
   if contents.size > max_bytes { fail Refusal.too_big }
   var reader = Reader.new(contents), entries = List<Entry>(), total = known.size
   while reader.next() is some(first) {
-    if first.key != "title" { fail first.fault("a puzzle has to start with a title: line") }
-    title = Title.of(first.words_to_show(max_title))
-      else fail first.fault("a title can't end in (solved)")
-
-    if levels.all.any(level => level.title == title) {
-      fail first.fault("a built-in puzzle has this title, so choose another")
-    }
-
-    if entries.any(entry => entry.level.title == title) {
-      fail first.fault("an earlier puzzle in this file has this title, so choose another")
-    }
-
+    title = first.read_title(entries)
     if not known.any(level => level.title == title) { total += 1 }
     if total > max_puzzles { fail Refusal.too_many }
 
-    tip = reader.next_if("tip")?.words_to_show(max_tip)
+    tip = reader.next_if("tip")?.read_printable(max_tip)
     puzzle = reader.puzzle(first)
     solutions = solver.count_solutions(puzzle)
     if solutions == 0 { fail first.fault("this puzzle has no solution") }
@@ -117,11 +106,11 @@ fn Reader.next_required(edit self, key: Str, title: Line) -> Line {
 
 // Reads the lines that follow a title and its tip.
 fn Reader.puzzle(edit self, title: Line) -> Puzzle {
-  pattern = @next_required("clubs", title).pattern()
-  named = @next_required("swap", title).clubs(pattern)
-  anns = @next_required("ann", title).row()
+  pattern = @next_required("clubs", title).read_clubs()
+  named = @next_required("swap", title).read_swap(pattern)
+  anns = @next_required("ann", title).read_row()
   ben_line = @next_required("ben", title)
-  bens = ben_line.row()
+  bens = ben_line.read_row()
   if bens.size != anns.size {
     fail ben_line.fault("Ben's row needs {anns.size.with_noun("beat")}, to be as long as Ann's")
   }
@@ -131,7 +120,8 @@ fn Reader.puzzle(edit self, title: Line) -> Puzzle {
     fail ben_line.fault("one of the rows needs a blank, written as _")
   }
 
-  Puzzle { goal: Goal { pattern, named }, given, supply: @next_required("tray", title).tray() }
+  supply = @next_required("tray", title).read_tray()
+  Puzzle { goal: Goal { pattern, named }, given, supply }
 }
 
 // A reason never quotes the file, which may have come from anyone and may hold control characters.
@@ -139,7 +129,24 @@ fn Line.fault(self, take reason: Text) -> Refusal { :at_line(@number, reason) }
 
 fn Line.words(self) -> List<Text> { @value.words().map(word => word.lower_ascii()) }
 
-fn Line.words_to_show(self, longest: Int) -> Text {
+// `earlier` has the file's puzzles so far.
+fn Line.read_title(self, earlier: [Entry]) -> Title {
+  if @key != "title" { fail @fault("a puzzle has to start with a title: line") }
+  title = @read_printable(max_title)
+  if levels.looks_solved(title) { fail @fault("a title can't end in (solved)") }
+  if levels.all.any(level => level.title == title) {
+    fail @fault("a built-in puzzle has this title, so choose another")
+  }
+
+  if earlier.any(entry => entry.level.title == title) {
+    fail @fault("an earlier puzzle in this file has this title, so choose another")
+  }
+
+  title
+}
+
+// Returns a title or a tip as it was written, if it's short enough and safe to print.
+fn Line.read_printable(self, longest: Int) -> Text {
   if not (1 <= @value.size <= longest and @value.bytes.all(byte => byte is ' '..='~')) {
     fail @fault("a {@key} needs 1 to {longest} printable ASCII characters")
   }
@@ -147,14 +154,14 @@ fn Line.words_to_show(self, longest: Int) -> Text {
   @value
 }
 
-fn Line.pattern(self) -> Pattern {
+fn Line.read_clubs(self) -> Pattern {
   [some(ann), some(ben)] = @words().map(word => ClubCount.of(try word.parse_digits(10)))
     else fail @fault("clubs needs Ann's count and then Ben's, each 1 to 4")
 
   Pattern { ann, ben }
 }
 
-fn Line.clubs(self, pattern: Pattern) -> List<Club> {
+fn Line.read_swap(self, pattern: Pattern) -> List<Club> {
   in_play = pattern.clubs_in_play()
   choices = in_play.map(club => club.name).join(", ")
   var named = List<Club>()
@@ -170,7 +177,7 @@ fn Line.clubs(self, pattern: Pattern) -> List<Club> {
   named
 }
 
-fn Line.row(self) -> List<Throw?> {
+fn Line.read_row(self) -> List<Throw?> {
   words = @words()
   if not (1 <= words.size <= max_beats) { fail @fault("a row needs 1 to {max_beats} beats") }
   var row = List<Throw?>()
@@ -186,7 +193,8 @@ fn Line.row(self) -> List<Throw?> {
   row
 }
 
-fn Line.tray(self) -> List<Throw> {
+// This is the puzzle's whole supply, and not Board.tray, which shrinks as the blanks are filled.
+fn Line.read_tray(self) -> List<Throw> {
   words = @words()
   if not (1 <= words.size <= max_tray) { fail @fault("the tray needs 1 to {max_tray} throws") }
   var tray = List<Throw>()
