@@ -1,10 +1,8 @@
-import random
-import ./board { Puzzle }
 import ./jugglers { Pattern }
 import ./levels
 import ./plays
 import ./rehearsal { Goal }
-import ./throws { Throw }
+import ./throws
 
 // Draws a level with these throws in its first blanks.
 fn drawn(level: Int, words: Str) -> Text {
@@ -238,16 +236,9 @@ test "every rehearsal of every puzzle is drawn truly" {
 
 // The puzzles have no long tables, no high throws and only some of the patterns.
 test "any long routine is drawn truly" (pattern: Pattern, named: Club, seed: u32) {
-  goal = Goal { pattern, named: [named] }
-  var rng = random.new(seed), routine = List<Throw?>()
-  for _ in 0..100 {
-    height = rng.between(1, 9)
-    options: List<Throw> = [:rest, :own(height), :pass(height), :steal(height)]
-    longer = routine + [rng.choice(options)]
-    given = longer + List.filled(longer.size % 2, none)
-    board = Board.new(Puzzle { goal, given, supply: [] })
+  growth = plays.Growth { tries: 100, throws_per_try: 1, highest: 9, max_beats: none }
+  for board in plays.random_boards(Goal { pattern, named: [named] }, seed, growth) {
     expect_true_picture(board)
-    if board.rehearse().verdict is not :fault(_) { routine = longer }
   }
 }
 

@@ -22,21 +22,32 @@ fn extensions(board: Board) -> List<Board> {
   boards
 }
 
-pub fn random_throw(edit rng: random.Rng) -> Throw {
-  height = rng.between(1, 5)
+fn random_throw(edit rng: random.Rng, highest: Int) -> Throw {
+  height = rng.between(1, highest)
   options: List<Throw> = [:rest, :own(height), :pass(height), :steal(height)]
   options[rng.below(4)]
 }
 
-// Routines that a player's own puzzle could reach. Random throws would nearly all fail on the first
-// beat, so each routine is an earlier legal one with one more beat.
-pub fn random_boards(goal: Goal, seed: u32) -> List<Board> {
+// How random_boards grows a routine. By default, it's one that a player's own puzzle could reach.
+pub data Growth {
+  tries: Int = 200,
+  throws_per_try: Int = 2,
+  highest: Int = 5,
+  max_beats: Int? = 8,  // A routine that gets this long starts again.
+}
+
+// Returns a board for each try. Random throws would nearly all fail on the first beat, so each
+// routine is an earlier legal one with more throws. If it ends halfway through a beat, Ben has a
+// blank there.
+pub fn random_boards(goal: Goal, seed: u32, growth: Growth = Growth {}) -> List<Board> {
   var rng = random.new(seed), routine = List<Throw?>(), boards = List<Board>()
-  for _ in 0..200 {
-    given = routine + [some(random_throw(edit rng)), some(random_throw(edit rng))]
+  for _ in 0..growth.tries {
+    var longer = routine
+    for _ in 0..growth.throws_per_try { longer.push(random_throw(edit rng, growth.highest)) }
+    given = longer + List.filled(longer.size % 2, none)
     board = Board.new(Puzzle { goal, given, supply: [] })
     if board.rehearse().verdict is not :fault(_) {
-      routine = if given.size < 16 { given } else { [] }
+      routine = if growth.max_beats == longer.size / 2 { [] } else { longer }
     }
 
     boards.push(board)
@@ -57,7 +68,7 @@ pub fn random_puzzle(pattern: Pattern, edit rng: random.Rng) -> Puzzle? {
     if given[rng.below(given.size)].take() is some(throw) { supply.push(throw) }
   }
 
-  for _ in 0..rng.below(5) { supply.push(random_throw(edit rng)) }
+  for _ in 0..rng.below(5) { supply.push(random_throw(edit rng, highest: 5)) }
   rng.shuffle(edit supply)
   rng.shuffle(edit named)
   Puzzle { goal: Goal { pattern, named }, given, supply }

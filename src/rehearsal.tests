@@ -1,7 +1,6 @@
-import random
 import ./levels
 import ./board { Board }
-import ./plays { random_throw }
+import ./plays { Growth }
 import ./throws
 
 fn rehearsed(
@@ -157,12 +156,9 @@ test "every short routine of low throws agrees with the model" {
   expect seen.size == 7  // Every outcome but waiting.
 }
 
-// Random throws would nearly all fail on the first beat, so a beat is only kept if it's legal.
 test "long routines agree with the model" (pattern: Pattern, named: Club, seed: u32) {
-  var rng = random.new(seed), routine = List<Throw>()
-  for _ in 0..200 {
-    longer = routine + [random_throw(edit rng), random_throw(edit rng)]
-    if compare(pattern, named, longer) is "won" | "not swapped" | "unsteady" { routine = longer }
+  for board in plays.random_boards(Goal { pattern, named: [] }, seed, Growth { max_beats: none }) {
+    _ = compare(pattern, named, board.routine.filter_map(entry => entry))
   }
 }
 
@@ -173,12 +169,10 @@ test "jugglers are steady just when they can carry on with their plain throws" (
 ) {
   goal = Goal { pattern, named: [] }
   plain_beat: List<Throw?> = [:own(pattern.ann), :own(pattern.ben)]
-  var rng = random.new(seed), routine = List<Throw?>()
-  for _ in 0..200 {
-    var longer = routine + [some(random_throw(edit rng)), some(random_throw(edit rng))]
-    verdict = rehearse(goal, longer).verdict
+  for board in plays.random_boards(goal, seed, Growth { max_beats: none }) {
+    verdict = board.rehearse().verdict
     if verdict is :fault(_) { continue }
-    routine = longer
+    var longer = copy board.routine
     for _ in 0..10 { longer.extend(plain_beat) }
     expect (rehearse(goal, longer).verdict is :fault(_)) == (verdict is :unsteady(_))
   }
