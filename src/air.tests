@@ -1,16 +1,12 @@
-import ./throws
-
-fn parsed(word: Str) -> Throw { throws.parse(word) else panic("not a throw: {word}") }
+import ./jugglers { ann, ben }
+import ./levels
 
 // Plays the throws in reading order, with three clubs each.
 fn after(routine: Str) -> Air {
   var air = Air.new(Pattern { ann: 3, ben: 3 })
-  for word in routine.words() { _ = air.play(parsed(word)) }
+  for entry in levels.parse_entries(routine) { _ = air.play(entry else panic("it has a blank")) }
   air
 }
-
-fn ann(beat: Int) -> Hand { Hand { juggler: :ann, beat } }
-fn ben(beat: Int) -> Hand { Hand { juggler: :ben, beat } }
 
 test "each juggler starts with one club due on each of their first beats" (pattern: Pattern) {
   air = Air.new(pattern)

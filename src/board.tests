@@ -1,4 +1,4 @@
-import ./jugglers { Juggler, Pattern }
+import ./jugglers { Juggler, Pattern, ann, ben }
 
 // Ann: _ 3    Ben: _ _
 fn sample() -> Board {
@@ -8,9 +8,6 @@ fn sample() -> Board {
     supply: [:own(3), :pass(3), :pass(3), :steal(3)],
   })
 }
-
-fn ann(beat: Int) -> Hand { Hand { juggler: :ann, beat } }
-fn ben(beat: Int) -> Hand { Hand { juggler: :ben, beat } }
 
 test "filling the blanks uses up the tray, and can win" {
   var board = sample()

@@ -2,13 +2,12 @@ import ./jugglers { Pattern }
 import ./levels
 import ./plays
 import ./rehearsal { Goal }
-import ./throws
 
 // Draws a level with these throws in its first blanks.
 fn drawn(level: Int, words: Str) -> Text {
   var board = Board.new(levels.all[level - 1].puzzle)
-  for word in words.words() {
-    board.set(board.first_blank() else panic("no blank is left"), throws.parse(word))
+  for entry in levels.parse_entries(words) {
+    board.set(board.first_blank() else panic("no blank is left"), entry)
   }
 
   draw(board, board.rehearse(), :plain).join("\n")

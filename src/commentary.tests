@@ -2,7 +2,6 @@ import ./jugglers { Pattern }
 import ./levels
 import ./plays
 import ./rehearsal
-import ./throws
 
 const steal_red = Goal { pattern: Pattern { ann: 3, ben: 3 }, named: [:red] }
 
@@ -11,7 +10,7 @@ fn said(routine: Str) -> Text { said_with(3, 3, routine) }
 
 fn said_with(ann: Int, ben: Int, routine: Str) -> Text {
   goal = Goal { ..steal_red, pattern: Pattern { ann, ben } }
-  entries = routine.words().map(word => throws.parse(word))
+  entries = levels.parse_entries(routine)
   verdict_lines(goal, rehearsal.rehearse(goal, entries)).join(" ")
 }
 

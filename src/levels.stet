@@ -128,7 +128,8 @@ pub fn puzzle(pattern: Pattern, named: [Club], ann: Str, ben: Str, supply: Str) 
   }
 }
 
-fn parse_entries(words: Str) -> List<Throw?> {
+// Reads throws that are written in the source, and so panics at a bad one.
+pub fn parse_entries(words: Str) -> List<Throw?> {
   words.words().map(word => if word == "_" { none } else { some(parsed(word)) })
 }
 

@@ -1,7 +1,6 @@
 import ./levels
 import ./board { Board }
 import ./plays { Growth }
-import ./throws
 
 fn rehearsed(
   routine: Str,
@@ -9,7 +8,7 @@ fn rehearsed(
   ann: Int = 3,
   ben: Int = 3,
 ) -> Rehearsal {
-  entries = routine.words().map(word => throws.parse(word))
+  entries = levels.parse_entries(routine)
   rehearse(Goal { pattern: Pattern { ann, ben }, named }, entries)
 }
 
