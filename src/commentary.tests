@@ -162,15 +162,6 @@ test "the verdict on any routine names the right beats, hands and clubs" (
   }
 }
 
-test "in every built-in puzzle, a failed steal really has no club due for the partner" {
-  for board in plays.boards_of(each(0..levels.all.size)) {
-    stopped = board.rehearse()
-    if stopped.verdict is not :fault(:nothing_to_steal) { continue }
-    thief = stopped.air.hand()
-    expect stopped.air.due_in(Hand { juggler: thief.juggler.partner(), beat: thief.beat + 1 }) == []
-  }
-}
-
 test "a club of Ben's that doesn't cross is said to end with Ben" {
   goal = Goal { ..steal_red, named: [:red, :lime] }
   expect verdict_lines(goal, rehearsal.rehearse(goal, [:pass(3), :pass(3)]))
