@@ -219,7 +219,7 @@ pub fn Board.rehearse(self) -> Rehearsal {
   claim result.is_of(@puzzle.goal.pattern, @routine)
   claim if result.verdict is :waiting { @routine.get(result.air.turn) is some(none) }
   claim if result.verdict is :unsteady(hand) {
-    rehearsal.is_first_off_pattern(hand, @puzzle.goal.pattern, @routine)
+    rehearsal.is_first_off_by_rulebook(hand, @puzzle.goal.pattern, @routine)
   }
 
   claim if result.verdict is :not_swapped(club) {

@@ -58,18 +58,23 @@ proof fn steady_agrees(air: Air, pattern: Pattern, routine: [Throw?], juggler: J
   }
 }
 
-proof fn off_pattern_agrees(air: Air, pattern: Pattern, routine: [Throw?]) {
+// After the last throw, the air agrees with the rulebook on who is steady, which hands are off and
+// who owns what.
+proof fn ending_agrees(air: Air, pattern: Pattern, routine: [Throw?]) {
   require air.follows(pattern, routine), air.turn == routine.size
+  claim every juggler: Juggler {
+    is_steady(pattern, air, juggler) == rulebook.ends_steady(pattern, routine, juggler)
+  } by {
+    steady_agrees(air, pattern, routine, juggler)
+  }
+
   claim every juggler: Juggler, beat: Int {
-    is_off(pattern, air, juggler, beat)
+    is_off_in_air(pattern, air, juggler, beat)
       == rulebook.ends_off_pattern(pattern, routine, juggler, beat)
   } by {
     one_due_agrees(air, pattern, routine, juggler, beat)
   }
-}
 
-proof fn owners_agree(air: Air, pattern: Pattern, routine: [Throw?]) {
-  require air.follows(pattern, routine), air.turn == routine.size
   claim every club: Club {
     is_swapped(club, air) == rulebook.changes_owners(club, pattern, routine)
   }
