@@ -23,8 +23,10 @@ fn Game.add_all(edit self, entries: [Entry]) -> List<Text> {
 
   var lines = List<Text>()
   for at, entry in entries {
-    // The entries so far have been taken in and announced, and nothing else has been said.
+    // The entries so far have been taken in.
     invariant @has_taken_in(entries[..at], old self)
+
+    // They've been announced too, and nothing else has been said.
     invariant @announces(lines, entries[..at], old self)
     invariant lines.size == (old self).lines_to_announce(entries[..at])
 
