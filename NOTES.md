@@ -32,7 +32,7 @@
 - Commands ignore case, apart from a file's name, and an empty line draws the puzzle again. `quit` or the end of input exits with 0.
 - An illegal throw may be placed, and is then shown as a fault. A line that's refused places none of its throws, and the reason that's given is true of the tray and the blanks as they stand.
 - A line that changes nothing, such as pinning a pinned throw or unpinning a blank that isn't pinned, just draws the puzzle and leaves nothing to undo.
-- Any throw of the player's may be pinned, legal or not, and replacing it is then refused as pinned, even if the throw typed is the same one or isn't in the tray. `pin` refuses an empty blank, and both `pin` and `unpin` refuse a beat outside the table or one of the puzzle's own throws. When `clear` alone is refused because every throw is pinned, it names the first pin in reading order.
+- Any throw of the player's may be pinned, legal or not, and clearing or replacing it is then refused as pinned, even if the throw typed is the same one or isn't in the tray. `pin` refuses an empty blank, and both `pin` and `unpin` refuse a beat outside the table or one of the puzzle's own throws. When `clear` alone is refused because every throw is pinned, it names the first pin in reading order.
 - Every puzzle is open from the start. Each keeps its own throws, pins and undo history until the program ends or a load changes it. Once solved, it stays marked even if its throws are changed.
 - A hint goes by a solution that keeps the most pinned throws, and among those, by one that keeps the most of the player's throws. If several are left, it goes by the first, comparing blanks in reading order and throws in the tray's. It names the first throw in reading order that this solution doesn't keep, and only if there's none does it give a right one. It never changes the table.
 - Words agree with their numbers: `1 club`, `on beat 4`, `only beat 1`, `1 solution`.

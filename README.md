@@ -1,8 +1,19 @@
 # Stealing the Red Club
 
-A timing puzzle for the terminal. Ann and Ben are juggling, and you fill the blanks in their table of throws from a limited tray. The game follows each colored club, draws its flights and points out the first collision or empty hand. You win when the named clubs have changed owners and both jugglers are steady again. There are eleven puzzles, and you can write and load your own.
+This is a timing puzzle for the terminal. Ann and Ben are juggling, and want to end up with each other's clubs. You fill the blanks in their table of throws from a limited tray, and the game follows each colored club, draws its flights and points out the first collision or empty hand. You win when the named clubs have changed owners and both jugglers are steady again. There are eleven puzzles, and you can write and load your own.
 
-Here is puzzle 5, after typing `puzzle 5` and then `4 3p 3 3s`. Ben snatches red on beat 4.
+## Running it
+
+Run `stet build` once, and then `tmp/main` to play. The game reads and prints whole lines, so it also works in a pipe. This command opens puzzle 5, fills its four blanks and keeps just the last screen:
+
+    printf 'puzzle 5\n4 3p 3 3s\n' | tmp/main | tail -n 22
+
+It prints:
+
+    Puzzle 5 of 11: Stealing the Red Club
+    Goal: Ben gets red.
+          Ann ends steady with 3 clubs, and Ben with 3.
+    Tip:  With an s, an empty hand snatches the partner's next club, a beat early.
 
     Beat         1    2    3    4    5  | 6    7    8
     Hand         R    L    R    L    R  | L    R    L
@@ -20,17 +31,13 @@ Here is puzzle 5, after typing `puzzle 5` and then `4 3p 3 3s`. Ben snatches red
 
     Tray: 1
     Solved! The clubs have changed owners, and both jugglers are steady.
+    Type next for the next puzzle.
 
-## Running it
-
-    stet build
-    tmp/main
-
-It reads and prints whole lines, so it also works in a pipe. This solves the first puzzle:
-
-    echo '3p 3p' | tmp/main
+Your throws are the ones in brackets. Below the table, each club has a line that shows its flights, with `A` or `B` where Ann or Ben catches it. The `*` is where Ben steals red, on beat 4.
 
 ## Playing
+
+On every beat, each juggler catches one club and throws it, or has an empty hand. No hand may catch two clubs at once, throw while it's empty or rest as a club lands. There are four kinds of throw:
 
 | Throw | Meaning |
 |-|-|
@@ -41,9 +48,22 @@ It reads and prints whole lines, so it also works in a pipe. This solves the fir
 
 In the steady pattern, a juggler with n clubs throws a plain n on every beat. So they end steady if exactly one club is due on each of the n beats after the bar. Throws may be left over in the tray.
 
-Type throws, such as `3p 3`, to fill the next blanks, or `a1 3p` to fill Ann's blank on beat 1 (`b1` is Ben's). The other commands are `clear a1`, `clear`, `pin a1`, `unpin a1`, `undo`, `hint`, `next`, `list`, `puzzle 5`, `load FILE`, `show`, `help` and `quit`. Clubs are in color on a terminal, unless `NO_COLOR` is set.
+You play by typing one of these on each line:
 
-`pin a1` pins the throw that you've put in that blank, and it's then drawn as `<3p>` in place of `[3p]`. `clear` leaves it there, or tells you if all of your throws are pinned, and `clear a1` and `a1 3` are refused. `unpin a1` frees it, and leaves it in place. `undo` takes back either, in order with your other changes. A hint goes by a solution that keeps as many of your pinned throws as any does, and if it finds that one is wrong, it tells you to unpin it.
+| Line | What it does |
+|-|-|
+| `3p 3` | Fills the next blanks with these throws. |
+| `a1 3p` | Fills Ann's blank on beat 1. Ben's is `b1`. |
+| `clear a1`, `clear` | Empties that blank, or every one that isn't pinned. If all of your throws are pinned, `clear` tells you so. |
+| `pin a1` | Pins your throw in that blank, which is then drawn as `<3p>` and can't be cleared or replaced. |
+| `unpin a1` | Frees that throw, and leaves it in place. |
+| `undo` | Takes back your last change to this puzzle, including a pin or an unpin. |
+| `hint` | Points out one wrong throw, or gives one right one. If the wrong throw is pinned, it tells you to unpin it. |
+| `list`, `puzzle 5`, `next` | Lists the puzzles, opens the fifth, or opens the next. |
+| `load FILE` | Adds the puzzles in a file. |
+| `show`, `help`, `quit` | Draws the puzzle again, gives the rules, or leaves. |
+
+When you've solved every puzzle, the jugglers take a bow. Nothing is saved. Clubs are in color on a terminal, unless `NO_COLOR` is set.
 
 ## Writing your own puzzles
 
@@ -66,9 +86,9 @@ Type throws, such as `3p 3`, to fill the next blanks, or `a1 3p` to fill Ann's b
 | `ann`, `ben` | Each juggler's throws, with `_` for a blank. The rows are equally long, 1 to 8 beats, with at least one blank between them. |
 | `tray` | 1 to 10 throws to fill the blanks from. |
 
-Empty lines and those that start with `#` are skipped. Spaces and tabs around lines and values, or before a line's colon, don't matter. Nor do Windows line endings, or byte-order marks at the start of a line, so files can be joined. Only titles and tips keep their case.
+Empty lines and those that start with `#` are skipped. Spaces and tabs around lines and values, or before a line's colon, don't matter. Nor do Windows line endings, or byte-order marks at the start of a line, so files can be joined. Case doesn't matter either, except in titles and tips.
 
-New puzzles are numbered after those already there, up to 99 in all. The game prints a line for each, such as `Loaded puzzle 12: Swap Shop (1 solution)`, and opens the file's first. They work with every command and count toward the bow, and any solution wins. Nothing is saved.
+New puzzles are numbered after those already there, up to 99 in all. The game prints a line for each, such as `Loaded puzzle 12: Swap Shop (1 solution)`, and opens the file's first. They work with every command and count toward the bow, and any solution wins.
 
 You can edit a file and load it again. A puzzle with the same title as a loaded one replaces it, under the same number. If at most its tip changed, it keeps its throws, pins, undo history and solved mark. Otherwise it starts afresh, even if you hadn't played it, and its `Loaded puzzle` line is followed by one such as `Puzzle 12 has changed, so it starts afresh.`
 
@@ -76,57 +96,26 @@ If a file has a fault, or a puzzle with no solution, none of it is loaded. You'r
 
 ## What's proved
 
-These hold for every routine, with one to four clubs for each juggler. A *board* is a puzzle with your throws and pins in it, and a *rehearsal* is the game following the clubs through those throws. src/rulebook.stet states the rules apart from the code that applies them, though both take each club's first owner and first beat from one table.
+You can rely on these in any puzzle, built in or your own. They cover what the game decides. It's only tested that your line is read and carried out, and that the answer is printed correctly.
 
-The proofs cover what the game decides, and stop short of reading and printing. It's only tested that your command or file is read correctly, that the command is carried out, and that you're then shown the up-to-date screen, with the right words, layout and colors. Nor is it proved that the game never crashes.
+- **The verdict is right.** It's "Solved!" just when every throw is legal, the named clubs have changed owners and both jugglers are steady. The game never follows the clubs past an illegal throw, and no club appears, vanishes, is in two places or is left on the floor.
+- **The mistake that's blamed is real, and it's the first.** That holds for an illegal throw, an unsteady hand and a club that hasn't changed owners. At a blank, you're warned just when several clubs are due in one hand.
+- **The catches are true.** Each cell in a row of catches has the one club that reaches that hand, a dot for none or BANG for several. A stolen club reaches only the thief's hand. After a collision or a drop, just the clubs that reach that hand are marked.
+- **The tray is fair.** It has just the throws that you haven't used, and any blank that isn't pinned accepts any of them. The puzzle's own throws never change. A refused command changes nothing, and only `load` can change a puzzle that isn't open.
+- **Hints don't mislead.** A hint gives a throw only if you can still win with it. It calls a throw wrong only if you can't win with all of your throws as they stand, though that one may be right in another solution. It never says to unpin while some solution keeps all of your pins.
+- **Pins hold.** Only `load` can move a pinned throw. Otherwise its pin goes only when you unpin it, or by an `undo` that changes nothing else. Pins make no difference to the tray, the flights or the verdict.
+- **Solved marks are earned.** A puzzle is listed as "(solved)" just when you've won it since it last started afresh. The jugglers bow just when the open puzzle is won and every one is marked.
+- **Loading is safe.** Every puzzle that loads can be won, and you're told its true number of solutions. A refused load changes nothing, and any other adds or replaces just the puzzles that were read, and never a built-in one. A replaced puzzle keeps your play just when its clubs, swap, rows and tray are the same, and otherwise you're told.
 
-**The juggling**
-- A rehearsal never gets past a hand that catches two clubs, throws one that it doesn't hold, rests as one lands or steals nothing.
-- No club appears, vanishes, is in two places or is left on the floor, and each is headed where the throws have sent it.
-- A rehearsal stops early only at the first blank or the first illegal throw, and the fault that it finds there is real. A collision lists all of its clubs, and no other.
-- A routine is judged a win if and only if every throw is legal, the named clubs have changed owners and both jugglers are steady.
-- If a legal routine isn't steady, the first hand that's off is blamed: one that doesn't get exactly one club on a steady beat, or that has a club due after those beats. If both jugglers are steady, the first named club that hasn't changed owners is blamed.
-
-**What you're shown**
-- The verdict is "Solved!" if and only if the board wins. A puzzle is marked as solved if and only if its board has won since it last started afresh. Its line in the list ends in "(solved)" just when it's marked, whatever its title. The jugglers bow just when the board wins and every puzzle is solved.
-- The record of flights, which the chart is drawn from, has every flight that the rehearsal started, in order, and no other.
-- A cell in a row of catches has the one club that reaches that hand, a dot if none does, or BANG if several do. A stolen club counts as reaching only the thief's hand.
-- After a collision or a drop, just the clubs that reach that hand get a `!`.
-- At a blank, the verdict has a warning if and only if several clubs are due in one hand, and it's about the first such hand.
-
-**The blanks and the hints**
-- A puzzle's own throws never change, and no throw is used more often than the puzzle supplies it.
-- The tray has just the throws that aren't used up, and any blank that isn't pinned accepts any of them.
-- A line whose throws are refused changes nothing, and no command but `load` changes a puzzle that isn't open.
-- The solver finds every winning way to fill a puzzle, once each, and nothing else.
-- A hint gives a throw only if the board can still be won with it. It says that a puzzle is solved, or has no solution, just when that's so.
-- A hint calls a throw of yours wrong only if the board can't be won as it stands, and some solution has another throw there. If a puzzle has several solutions, that throw may still be right in one of the others.
-
-**Pins**
-- Any throw of yours can be pinned, and nothing else ever is. Any blank can be unpinned.
-- Apart from `load`, no command moves a pinned throw, and its pin goes only by `unpin` of that blank, or by an `undo` that changes nothing else on the board.
-- Pinning or unpinning changes no throw and no other pin, and the tray, the flights and the verdict don't depend on the pins.
-- Clearing a board empties just the blanks that aren't pinned. It's refused just when you have throws and all of them are pinned, and the refusal is about the first of them.
-- A hint never says to clear or fill a pinned blank, and says to unpin only a pinned throw that it calls wrong. It never says to unpin while some solution keeps all of your pins.
-
-**Loading**
-- Every puzzle that loads has at least one solution, and is announced with its number and its true count of solutions. The file's first is opened. That a good file is accepted, and that each puzzle is what the file says, are only tested.
-- A refused load changes nothing. A load that succeeds adds or replaces just the puzzles that were read, and every other keeps its number, throws, pins, undo history and solved mark.
-- A puzzle that's replaced keeps its number. If its clubs, swap, rows and tray are the same, it also keeps its throws, pins, undo history and solved mark. Otherwise it starts afresh.
-- A load says that a puzzle starts afresh just when it replaces one whose clubs, swap, rows or tray differ, on the line after it announces that puzzle.
-- The built-in puzzles are never replaced, and no two puzzles have the same title.
+src/rulebook.stet states the rules of juggling apart from the code that applies them, though both take each club's first owner and first beat from one table. `stet prove --list-claims` prints every claim.
 
 ## What's only tested
 
-- The layout of the chart, the letters and `*` in its flights, and the beats, hands and clubs that a verdict's words name. These are read back for every rehearsal that the eleven puzzles can show, and for long random routines too. Its table is also compared with its flights.
-- Reading commands, which blank each typed throw goes in, undo, what `clear` answers, and the pins and the tray as they're printed. These are compared with a plain model of a sitting. Which refusal `pin` or `unpin` gives is tested by examples.
-- That pinning or unpinning changes nothing on the screen but that throw's brackets, on random boards.
-- That a line of throws is refused just when the screen shows a reason, and that the reason given is true, on random lines.
-- That each built-in puzzle has exactly one solution, by running the solver, and that typing what the hints say wins it, even past wrong throws that are pinned. Following the hints is also tried on random puzzles.
-- That a hint goes by the solution that keeps the most pinned throws, and then the most throws. It's compared with a plain model, on random boards of puzzles with many solutions.
-- Reading a file. Random puzzles are written in any case and spacing, with byte-order marks, and read back. Marks and spacing are also added to faulty files, which get the same refusal. Which files are refused, the line and the reason, and each limit are tested by examples. Loading again is also compared with a plain model.
-- That loading a puzzle or giving a hint takes under two seconds, on the slowest puzzles that a search for them found. Those took about a third of a second. That's for each puzzle, so a file of many takes longer.
-- That steady jugglers can carry on with their plain throws, and unsteady ones can't. In the eleven puzzles and in random routines, the hand that's blamed is where they'd first go wrong.
-- The shapes of the arcs, the colors, the rest of the screen and the other wording, by examples.
+- **Commands.** Typed throws, pins, `clear`, `undo` and loading a file again are compared with plain models. The reasons for refusals are tested on random lines and by examples.
+- **The screen.** The chart's layout and flights, and the beats, hands and clubs that a verdict names, are read back for every verdict that the eleven puzzles can give, and for random routines. The arcs, colors and other wording are tested by examples.
+- **Hints and solutions.** Tests check that each built-in puzzle has exactly one solution, that following the hints wins, and that a hint goes by the solution that keeps the most pins and then the most throws.
+- **Files.** Random puzzles are written out and read back, to check that a good file loads as what it says. Which files are refused, and why, is tested by examples.
+- **Steadiness.** Tests check that the jugglers are called steady just when they can carry on with plain throws, and that otherwise the hand that's blamed is where they'd first go wrong. The juggling is also compared with a separate model.
+- **Speed.** A hint, or loading one puzzle, takes under two seconds on the slowest puzzles that a search found.
 
-Rehearsals are also compared with a separate model of the juggling, which has its own list of the clubs. Indexes and arithmetic that aren't proved safe are checked at run time.
+It isn't proved that the game never crashes. Indexes and arithmetic that aren't proved safe are checked at run time. `stet prove` checks the proofs, and `stet test --scripts` runs the tests.
